@@ -1,0 +1,14 @@
+test "there are forty species, and no two share a title or all their traits" {
+  expect Species.all.size == 40
+  expect Set.of(Species.all.map(species => "{species.title}")).size == 40
+  expect Set.of(Species.all.map(words_for)).size == 40
+}
+
+test "a species reads as its row of the table says" {
+  expect words_for(:ossea) == "ivory forked green carrion dark bells"
+  expect Species.ossea.latin_name() == "Furcella ossea"
+}
+
+fn words_for(species: Species) -> Text {
+  Trait.all.map(trait => "{species.reading(trait).word()}").join(" ")
+}
