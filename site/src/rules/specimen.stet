@@ -1,0 +1,105 @@
+// The six tests, and what they do to the egg. A Specimen doesn't know its own species, so anything
+// that's worked out from one is fair to show to the player.
+import json { Json }
+import ./traits { Trait }
+
+pub const portion_count = 8
+
+// The egg can't hatch from fewer portions than this, so no test may take them.
+pub const portions_to_hatch = 3
+
+pub table Test | label: Str        | cost: Int | reads: Trait {
+  thin_slice   | "Slice thinly"    | 1         | :color
+  deep_slice   | "Slice deeply"    | 2         | :arms
+  stain        | "Stain it"        | 1         | :stain
+  warm         | "Warm it"         | 1         | :scent
+  short_wait   | "Wait till dark"  | 1         | :glow
+  long_wait    | "Wait three days" | 2         | :tips
+}
+
+pub Test is Json
+
+// A test spoils these traits throughout the egg, and not only in the portions that it uses.
+pub table spoils(test: Test, trait: Trait) -> Bool {
+  :thin_slice         | :scent          => true
+  :deep_slice         | :scent or :tips => true
+  :stain              | :color or :glow => true
+  :warm or :long_wait | :stain          => true
+  _                   | _               => false
+}
+
+// Why a test can't be run.
+pub type Refusal = already_done | spoiled(by: Test) | too_few_portions
+
+// All that's known of the egg's condition follows from the tests that were run, in order.
+pub type Specimen { pub readonly tests: List<Test> }
+  claim portion_count - @tests.sum(test => test.cost) >= portions_to_hatch
+  // No test is run twice, and none reads a trait that an earlier one spoiled.
+  // allow(slow-guard): The claim above leaves room for only five tests.
+  claim every later in 0..@tests.size {
+    every earlier in 0..later {
+      @tests[earlier] != @tests[later] and not spoils(@tests[earlier], @tests[later].reads)
+    }
+  }
+
+pub Specimen is Json
+
+pub fn Specimen.new() -> Specimen { Specimen { tests: [] } }
+
+pub fn Specimen.living_portions(self) -> Int {
+  claim 3 <= result <= 8
+
+  portion_count - @tests.sum(test => test.cost)
+}
+
+pub fn Specimen.spare_portions(self) -> Int { @living_portions() - portions_to_hatch }
+
+// For each portion, the test that used it up, or none if it's still alive.
+pub fn Specimen.portions(self) -> List<Test?> {
+  claim result.size == 8
+  claim result.count(portion => portion is none) == @living_portions()
+
+  var portions = List<Test?>()
+  for test in @tests { portions.grow_by(test.cost, test) }
+  portions.grow_by(@living_portions(), none)
+  portions
+}
+
+// The first test that spoiled this trait, if any has.
+pub fn Specimen.spoiler(self, trait: Trait) -> Test? {
+  @tests.first_where(test => spoils(test, trait))
+}
+
+pub fn Specimen.is_spoiled(self, trait: Trait) -> Bool { @tests.any(test => spoils(test, trait)) }
+
+pub fn Specimen.refusal(self, test: Test) -> Refusal? {
+  claim (result is none)
+    == (not @tests.has(test) and not @is_spoiled(test.reads) and test.cost <= @spare_portions())
+
+  if @tests.has(test) { return :already_done }
+  if @spoiler(test.reads) is some(spoiler) { return :spoiled(spoiler) }
+  if test.cost > @spare_portions() { return :too_few_portions }
+  none
+}
+
+pub fn Specimen.possible_tests(self) -> List<Test> {
+  Test.all.filter(test => @refusal(test) is none)
+}
+
+// This is the only way to change a specimen.
+pub fn Specimen.undergo(edit self, test: Test) {
+  claim succeeds == (old @refusal(test) is none)
+  claim @tests == if succeeds { old @tests + [test] } else { old @tests }
+  claim if succeeds { @living_portions() == old @living_portions() - test.cost }
+
+  // No test is free, and no damage is ever undone.
+  claim if succeeds { @living_portions() < old @living_portions() }
+  claim every trait: Trait {
+    if (old self).is_spoiled(trait) { @is_spoiled(trait) }
+  }
+
+  claim if succeeds and test == :stain { @is_spoiled(:color) }
+
+  if @refusal(test) is some(refusal) { fail refusal }
+  @tests.push(test)
+}

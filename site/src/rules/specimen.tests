@@ -1,0 +1,36 @@
+import ./helpers { specimen_after }
+
+test "each test takes its portions in turn" {
+  specimen = specimen_after([:warm, :deep_slice])
+  expect specimen.living_portions() == 5 and specimen.spare_portions() == 2
+  expect specimen.portions()
+    == [some(:warm), some(:deep_slice), some(:deep_slice), none, none, none, none, none]
+}
+
+test "color can be read before staining, but not after" {
+  expect specimen_after([:thin_slice, :stain]).tests.size == 2
+  expect specimen_after([:stain, :thin_slice]) fails :spoiled(:stain)
+}
+
+test "no order reads color, scent and stain together" {
+  first = each(Test.thin_slice, Test.warm, Test.stain)
+  second = each(Test.thin_slice, Test.warm, Test.stain)
+  third = each(Test.thin_slice, Test.warm, Test.stain)
+  expect specimen_after([first, second, third]) fails _
+}
+
+test "a test can't be repeated" {
+  expect specimen_after([:short_wait, :short_wait]) fails :already_done
+}
+
+test "the last three portions are kept for hatching" {
+  expect specimen_after([:long_wait, :warm, :thin_slice, :deep_slice]) fails :too_few_portions
+  expect specimen_after([:long_wait, :deep_slice, :thin_slice]).possible_tests().is_empty()
+}
+
+test "a saved specimen that breaks the rules isn't loaded" {
+  expect json.try_decode<Specimen>(`{"tests":["thin_slice","stain"]}`) is not none
+  expect json.try_decode<Specimen>(`{"tests":["stain","thin_slice"]}`) is none
+  expect json.try_decode<Specimen>(`{"tests":["warm","long_wait","deep_slice","thin_slice"]}`)
+    is none
+}
