@@ -1,5 +1,6 @@
 // The forty fungi. Their traits were arranged so that no fixed list of tests tells them all apart,
 // but choosing each test by the results so far always can. key.stet holds this table to that.
+import json { Json }
 import ./traits { Arms, Color, Glow, Reading, Scent, Stain, Tips, Trait }
 
 pub table Species | title: Str | color: Color | arms: Arms | stain: Stain | scent: Scent
@@ -45,6 +46,8 @@ pub table Species | title: Str | color: Color | arms: Arms | stain: Stain | scen
   salicina      | "Fairy Willow"      | :pink    | :weeping | :blue   | :honey   | :dark     | :bells
   phoenicoptera | "Flamingo Mop"      | :pink    | :weeping | :green  | :honey   | :dark     | :tufts
 }
+
+pub Species is Json
 
 table genus(arms: Arms) -> Str {
   :coiled  => "Volutaria"
