@@ -1,0 +1,53 @@
+// The mycologist's key, which picks each test from the evidence so far. It searches every order of
+// tests against every result they might have, and never looks at the answer.
+import ./guide
+import ./round { Round }
+import ./species { Species }
+import ./specimen { Specimen, Test }
+
+// How the best play turns out, added up over all the species that the egg might be.
+pub data Outlook { in_doubt: Int, portions_used: Int }
+
+pub data Advice { test: Test, outlook: Outlook }
+
+// The test that leaves the fewest species in doubt in the end, and then uses the fewest portions.
+// It's none if no test that can still be run would tell any of them apart.
+pub fn advise(specimen: Specimen, among: [Species]) -> Advice? {
+  specimen.possible_tests()
+    .filter_map(test => Advice { test, outlook: try outlook_after(test, specimen, among) })
+    .min_by(advice => (advice.outlook.in_doubt, advice.outlook.portions_used))
+}
+
+fn outlook_after(test: Test, take specimen: Specimen, among: [Species]) -> Outlook? {
+  groups = guide.split(among, test.reads)
+  if groups.size < 2 { return none }
+  specimen.undergo(test) catch _ { panic("only possible tests are tried") }
+
+  var total = Outlook { in_doubt: 0, portions_used: test.cost * among.size }
+  for group in groups {
+    rest = advise(specimen, group.members)?.outlook else outlook_at_end(group.members)
+    total.in_doubt += rest.in_doubt
+    total.portions_used += rest.portions_used
+  }
+
+  total
+}
+
+fn outlook_at_end(among: [Species]) -> Outlook {
+  Outlook { in_doubt: if among.size == 1 { 0 } else { among.size }, portions_used: 0 }
+}
+
+// An egg of this species, after all the tests that the key advises.
+pub fn follow(species: Species) -> Round {
+  var round = Round(species)
+  while advise(round.specimen, round.candidates()) is some(advice) {
+    round.run(advice.test) catch _ { panic("only possible tests are advised") }
+  }
+
+  round
+}
+
+// The build plays a real round for each species, so the search itself needn't be trusted.
+const identifiable = Species.all.filter(species => follow(species).candidates() == [species])
+
+pub proof fn every_species_can_be_identified(species: Species) { claim identifiable.has(species) }
