@@ -18,9 +18,10 @@ pub fn advise(specimen: Specimen, among: [Species]) -> Advice? {
     .min_by(advice => (advice.outlook.in_doubt, advice.outlook.portions_used))
 }
 
-fn outlook_after(test: Test, take specimen: Specimen, among: [Species]) -> Outlook? {
+fn outlook_after(test: Test, before: Specimen, among: [Species]) -> Outlook? {
   groups = guide.split(among, test.reads)
   if groups.size < 2 { return none }
+  var specimen = copy before
   specimen.undergo(test) catch _ { panic("only possible tests are tried") }
 
   var total = Outlook { in_doubt: 0, portions_used: test.cost * among.size }
@@ -37,10 +38,17 @@ fn outlook_at_end(among: [Species]) -> Outlook {
   Outlook { in_doubt: if among.size == 1 { 0 } else { among.size }, portions_used: 0 }
 }
 
+// The first search is by far the largest, and is the same for every egg.
+const opening = advise(Specimen(), Species.all)
+
+pub fn advice_for(round: Round) -> Advice? {
+  if round.specimen.tests.is_empty() { opening } else { advise(round.specimen, round.candidates()) }
+}
+
 // An egg of this species, after all the tests that the key advises.
 pub fn follow(species: Species) -> Round {
   var round = Round(species)
-  while advise(round.specimen, round.candidates()) is some(advice) {
+  while advice_for(round) is some(advice) {
     round.run(advice.test) catch _ { panic("only possible tests are advised") }
   }
 
