@@ -1,0 +1,35 @@
+fn with_bone_chimes_identified() -> Journal {
+  var journal = Journal(:ossea)
+  for test in [Test.thin_slice, :stain, :deep_slice] { journal.run(test) }
+  journal.name(:ossea)
+  journal
+}
+
+test "a species is collected when the evidence leaves no other" {
+  expect with_bone_chimes_identified().collection == Set.of([Species.ossea])
+}
+
+test "a guess isn't collected, whether it's right or wrong" {
+  var journal = Journal(:ossea)
+  journal.name(each(Species.ossea, Species.lugens))
+  expect journal.collection.is_empty()
+}
+
+test "the next egg is whole, and is a new species if one was drawn" {
+  var journal = with_bone_chimes_identified()
+  journal.find_egg([:ossea, :avari, :ignea])
+  expect journal.round == Round(:avari) and journal.egg_number == 2
+}
+
+test "a collected species can come up again" {
+  var journal = with_bone_chimes_identified()
+  journal.find_egg([:ossea, :ossea])
+  expect journal.round == Round(:ossea)
+}
+
+test "a damaged egg can't be swapped for a fresh one before it's named" {
+  var journal = Journal(:ossea)
+  journal.run(:stain)
+  journal.find_egg([:ossea])
+  expect journal.round.specimen.tests == [:stain] and journal.egg_number == 1
+}
