@@ -1,0 +1,34 @@
+// What a specimen grows into. The drawings are made from this, so hatching can't bring back a
+// portion that was used or a trait that was spoiled.
+import ./species { Species }
+import ./specimen { Specimen, portion_count }
+import ./traits { Color, Glow, Scent, Stain, Tips }
+
+pub type Paint = natural(Color) | dyed(Stain)
+
+pub fn Paint.word(self) -> Literal {
+  match self {
+    :natural(color) => color.name
+    :dyed(stain) => stain.name
+  }
+}
+
+// A spoiled trait is none. `grows` says, for each portion, whether it puts out arms.
+pub data Adult { paint: Paint, scent: Scent?, glow: Glow?, tips: Tips?, grows: List<Bool> }
+
+pub fn hatch(species: Species, specimen: Specimen) -> Adult {
+  claim result.grows.size == portion_count
+  claim every index, portion in specimen.portions() { result.grows[index] == (portion is none) }
+  claim (result.paint is :dyed(_)) == specimen.is_spoiled(:color)
+  claim (result.scent is none) == specimen.is_spoiled(:scent)
+  claim (result.glow is none) == specimen.is_spoiled(:glow)
+  claim (result.tips is none) == specimen.is_spoiled(:tips)
+
+  Adult {
+    paint: if specimen.tests.has(:stain) { :dyed(species.stain) } else { :natural(species.color) },
+    scent: if specimen.is_spoiled(:scent) { none } else { species.scent },
+    glow: if specimen.is_spoiled(:glow) { none } else { species.glow },
+    tips: if specimen.is_spoiled(:tips) { none } else { species.tips },
+    grows: specimen.portions().map(portion => portion is none),
+  }
+}
