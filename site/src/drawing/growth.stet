@@ -34,7 +34,7 @@ pub fn build_of(species: Species) -> Build {
     stem: mix(18.0, 70.0, rng.float()),
     spread: mix(0.85, 1.2, rng.float()),
     curl: mix(0.8, 1.2, rng.float()),
-    radius: mix(6.5, 10.0, rng.float()),
+    radius: mix(8.0, 12.0, rng.float()),
     inner_length: mix(0.52, 0.7, rng.float()),
     scale: 1.0,
   }
