@@ -11,9 +11,17 @@
   --red-ink: #a8351c;
   --glow: #b8ffe0;
   --gold: #f0c96a;
+  --mist: #b4c2ba;
+  --alarm: #ffab8f;
 }
 
-body { background: var(--night); color: var(--paper); }
+html, body { margin: 0; padding: 0; background: var(--night); }
+
+@keyframes appear { from { opacity: 0; } }
+
+@media (prefers-reduced-motion: reduce) {
+  * { animation: none !important; transition: none !important; }
+}
 
 /* The four natural colors and the three dyes. */
 .is-scarlet { --pale: #ffa183; --rich: #e8382b; --deep: #6e1414; }

@@ -1,10 +1,27 @@
+import ./game
+import ./views/bench { Bench }
 import ./views/field_guide { FieldGuide }
 import ./views/fungus { Pigments }
+import ./words
 
 view Page() {
-  <main>
+  <div class="page light">
     <Pigments/>
-    <h1>"One Egg, Forty Fungi"</h1>
-    <FieldGuide/>
-  </main>
+    <header>
+      <h1>"One Egg, " <em>"Forty Fungi"</em></h1>
+    </header>
+    <main>
+      <div class="outdoors">
+        <p class="story" role="status">
+          if game.notes.last() is some(note) {
+            {words.observation(note)}
+          } else {
+            "A rubbery egg has appeared in the garden. Test it until the guide has one name left, but mind the order: what’s spoiled stays spoiled."
+          }
+        </p>
+        <Bench/>
+      </div>
+      <FieldGuide/>
+    </main>
+  </div>
 }

@@ -1,12 +1,12 @@
 // The six traits by which the field guide tells one fungus from another.
 
-pub table Trait | label: Str | noun: Str {
-  color         | "Color"    | "color"
-  arms          | "Arms"     | "arms"
-  stain         | "Stain"    | "stain reaction"
-  scent         | "Scent"    | "scent"
-  glow          | "Glow"     | "glow"
-  tips          | "Tips"     | "tips"
+pub table Trait | label: Str {
+  color         | "Color"
+  arms          | "Arms"
+  stain         | "Stain"
+  scent         | "Scent"
+  glow          | "Glow"
+  tips          | "Tips"
 }
 
 pub type Color = scarlet | amber | ivory | pink

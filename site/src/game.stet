@@ -1,0 +1,30 @@
+// The page's state. The journal is saved after every move, so a reload doesn't mend the egg.
+import storage
+import ./rules/journal { Journal }
+import ./rules/species { Species }
+import ./rules/specimen { Test }
+
+var first_egg = random_species()
+live saved = storage.slot("journal", Journal(@first_egg))
+
+pub live round = @saved.value.round
+pub live notes = @round.notes()
+pub live candidates = @round.candidates()
+
+// The test that the pointer or the keyboard is resting on.
+var pointed_at: Test? = none
+
+// The page previews what this test would read, use up and spoil.
+pub live considered: Test? = if @pointed_at is some(test)
+    and @round.named is none
+    and @round.specimen.refusal(test) is none {
+  test
+} else {
+  none
+}
+
+fn random_species() -> Species { Species.all[Random.below(Species.all.size)] }
+
+pub fn consider(test: Test?) { @pointed_at = test }
+
+pub fn run(test: Test) { @saved.change(journal => journal.run(test)) }

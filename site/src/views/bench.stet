@@ -1,0 +1,104 @@
+// The six tests, each with its price and what it stands to show.
+import icons { Icon }
+import ../game
+import ../rules/guide
+import ../rules/specimen { Test, portion_count, portions_to_hatch, spoils }
+import ../rules/traits { Trait }
+import ../words
+import ./symbols { Labeled }
+
+pub view Bench() {
+  <section class="bench" id="bench" tabindex="-1" aria-label="Tests">
+    <Portions/>
+    <div class="tests">
+      for test in Test.all { <TestCard test={test}/> }
+    </div>
+  </section>
+}
+
+view Portions() {
+  live specimen = game.round.specimen
+  live used = portion_count - @specimen.living_portions()
+
+  <div class="portions">
+    <ol aria-hidden="true">
+      for index, portion in @specimen.portions() key index {
+        <li
+          class.used={portion is not none}
+          class.at-stake={@used <= index < @used + (game.considered?.cost else 0)}
+          class.kept={index >= portion_count - portions_to_hatch}
+        >
+          if portion is some(test) { <TestIcon test={test}/> }
+          if index >= portion_count - portions_to_hatch { <Icon name={icons.sprout}/> }
+        </li>
+      }
+    </ol>
+    <p>
+      <strong>"{@specimen.spare_portions().with_noun("portion", "portions")} to spare"</strong>
+      ", and {portions_to_hatch} to hatch from"
+    </p>
+  </div>
+}
+
+view TestCard(test: Test) {
+  live refusal = game.round.specimen.refusal(test)
+  live note = game.round.note_on(test.reads)
+
+  // A card that's really disabled would drop the keyboard's focus as soon as it was pressed.
+  <button
+    class="plain test"
+    class.done={@note is not none}
+    class.threatened={
+      @refusal is none and game.considered is some(other) and spoils(other, test.reads)
+    }
+    id={test.name}
+    aria-label={test.label}
+    aria-describedby="about-{test.name}"
+    aria-disabled={@refusal is not none}
+    on.click={game.run(test)}
+    on.pointerenter={game.consider(test)}
+    on.pointerleave={game.consider(none)}
+    on.focus={game.consider(test)}
+    on.blur={game.consider(none)}
+  >
+    <span class="name"><TestIcon test={test}/>{test.label}</span>
+    <span class="about" id="about-{test.name}">
+      <span class="terms">
+        <b>{test.reads.label}</b>
+        " for {test.cost.with_noun("portion", "portions")}"
+      </span>
+      if @note is some(note) {
+        <span class="result"><Labeled reading={note}/></span>
+      } else if @refusal is some(refusal) {
+        <span class="excuse">{words.excuse(refusal)}</span>
+      } else {
+        <span class="risk">{words.warning(test, game.round.specimen)}</span>
+        <Split trait={test.reads}/>
+      }
+    </span>
+  </button>
+}
+
+// How many species each possible result would leave.
+view Split(trait: Trait) {
+  live sizes = guide.split(game.candidates, trait).map(group => group.members.size)
+
+  <span
+    class="groups"
+    role="img"
+    aria-label="Would leave {@sizes.map(size => "{size}").join(" or ")} species"
+  >
+    for index, size in @sizes key index { <span style.flex-grow={size}>"{size}"</span> }
+  </span>
+}
+
+view TestIcon(test: Test) {
+  match test {
+    :thin_slice => <Icon name={icons.slice}/>
+    :deep_slice => <Icon name={icons.pocket_knife}/>
+    :stain => <Icon name={icons.pipette}/>
+    :warm => <Icon name={icons.flame}/>
+    :short_wait => <Icon name={icons.moon}/>
+    :long_wait => <Icon name={icons.hourglass}/>
+  }
+}

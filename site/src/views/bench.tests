@@ -1,0 +1,63 @@
+import test_tabs { css, open_tab }
+import ../helpers { open_egg }
+
+with test_tabs
+
+test "each card gives its price, what it spoils, and how it would split the forty" {
+  tab = open_egg(:ossea)
+  expect tab.texts(css(".terms")) == [
+    "Color for 1 portion", "Arms for 2 portions", "Stain for 1 portion",
+    "Scent for 1 portion", "Glow for 1 portion", "Tips for 2 portions",
+  ]
+  expect tab.texts(css(".risk")) == [
+    "Spoils scent", "Spoils scent and tips", "Spoils color and glow",
+    "Spoils stain", "Spoils no other test", "Spoils stain",
+  ]
+  expect tab.texts(css("#warm .groups span")) == ["14", "13", "13"]
+  expect tab.texts(css(".portions p")) == ["5 portions to spare, and 3 to hatch from"]
+}
+
+test "a test shows its result, takes its portions and closes the tests that it spoils" {
+  tab = open_egg(:ossea, clicks: ["Slice deeply"])
+  expect tab.texts(css(".result")) == ["forked"]
+  expect tab.texts(css(".portions strong")) == ["3 portions to spare"]
+  expect tab.count(css(".portions .used")) == 2
+  expect tab.is_disabled("Warm it") and tab.is_disabled("Wait three days")
+  expect tab.texts(css(".excuse")) == ["Spoiled by the knife", "Spoiled by the knife"]
+  expect tab.texts(css("#thin_slice .risk")) == ["Spoils no other test"]
+  expect tab.texts(css("#thin_slice .groups span")) == ["4", "2", "2"]
+}
+
+test "a test that would eat into the last three portions is closed" {
+  tab = open_egg(:ossea, clicks: ["Wait three days", "Warm it", "Slice thinly"])
+  expect tab.texts(css("#deep_slice .excuse")) == ["Too few portions to spare"]
+  expect not tab.is_disabled("Wait till dark")
+}
+
+test "pointing at a test previews its damage, and does none" {
+  tab = open_egg(:ossea)
+  tab.hover("Slice deeply")
+  expect tab.texts(css(".threatened .name")) == ["Warm it", "Wait three days"]
+  expect tab.count(css(".portions .at-stake")) == 2 and tab.count(css(".portions .used")) == 0
+  tab.hover(css("h1"))
+  expect tab.count(css(".threatened")) == 0
+}
+
+test "pressing a finished or spoiled test costs nothing" {
+  tab = open_egg(:ossea)
+  tab.double_click("Stain it")
+  tab.focus("Slice thinly")
+  tab.press("enter")
+  expect tab.texts(css(".result")) == ["green"] and tab.count(css(".portions .used")) == 1
+}
+
+test "neither a reload nor a second tab mends the egg" {
+  first = open_tab("/")
+  second = open_tab("/")
+  first.click("Stain it")
+  second.click("Warm it")
+  first.reload()
+  expect first.is_disabled("Slice thinly") and second.is_disabled("Slice thinly")
+  expect first.count(css(".result")) == 2
+  expect first.texts(css(".result")) == second.texts(css(".result"))
+}

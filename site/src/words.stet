@@ -1,0 +1,41 @@
+// The sentences that the page builds from the state of a round.
+import ./rules/specimen { Refusal, Specimen, Test, spoils }
+import ./rules/traits { Reading }
+
+pub fn observation(note: Reading) -> Text {
+  match note {
+    :color(color) => "Held up to the light, the flesh is {color.name}."
+    :arms(arms) => "Folded up in the jelly are tiny {arms.name} arms."
+    :stain(stain) => "The drop turns {stain.name}, and soaks through the whole egg."
+    :scent(scent) => "As it cooks, it gives off a smell of {scent.name}."
+    :glow(:dark) => "Night brings a hungry slug. The egg stays dark."
+    :glow(glow) => "Night brings a hungry slug. The egg is {glow.name} with light."
+    :tips(tips) => "The slugs have feasted, and {tips.name} poke through the toughened skin."
+  }
+}
+
+pub table culprit(test: Test) -> Str {
+  :thin_slice or :deep_slice => "the knife"
+  :stain                     => "the dye"
+  :warm                      => "the heat"
+  :short_wait or :long_wait  => "the wait"
+}
+
+pub fn excuse(refusal: Refusal) -> Text {
+  match refusal {
+    :already_done => "Done"
+    :spoiled(test) => "Spoiled by {culprit(test)}"
+    :too_few_portions => "Too few portions to spare"
+  }
+}
+
+// Leaves out the traits that are already noted or spoiled, since those can't be lost again.
+pub fn warning(test: Test, specimen: Specimen) -> Text {
+  lost = Test.all.filter(
+    other => spoils(test, other.reads)
+      and not specimen.tests.has(other)
+      and not specimen.is_spoiled(other.reads)
+  )
+  if lost.is_empty() { return "Spoils no other test" }
+  "Spoils {lost.map(other => other.reads.name).join(" and ")}"
+}
