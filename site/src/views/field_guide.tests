@@ -1,0 +1,41 @@
+import test_tabs { css, open_tab }
+import ../helpers { open_egg }
+
+with test_tabs
+
+test "the guide opens with a plate for each of forty species" {
+  tab = open_tab("/")
+  expect tab.count(css(".possible .plate")) == 40
+  expect tab.count(css(".possible .arm")) == 40 * 16
+  expect tab.count(css(".possible .fungus.is-scarlet")) == 10
+  expect tab.count(css(".possible .halo")) == 13
+}
+
+test "each result crosses off the species that it contradicts, with the latest on top" {
+  tab = open_egg(:ossea, clicks: ["Slice deeply", "Slice thinly"])
+  expect tab.texts(css(".tally")) == ["2 of 40 still possible"]
+  expect tab.texts(css(".possible .title")) == ["Frost Stag", "Bone Chimes"]
+  expect tab.texts(css(".guide h3"))
+    == ["Color: ivory crossed off 6", "Arms: forked crossed off 32"]
+  expect tab.texts(css(".by-color .title")) == [
+    "Ember Tree", "Jester's Antlers", "Firework Coral", "Devil's Broom", "False Foxglove",
+    "Graveyard Cherry",
+  ]
+  expect tab.count(css(".by-arms .cross")) == 32
+}
+
+test "the species that are left show the traits that haven't been read" {
+  tab = open_egg(:ossea, clicks: ["Slice deeply", "Slice thinly"])
+  expect tab.texts(css(".trait:not(.spoiled)"))
+    == ["Stain blue", "Glow haloed", "Stain green", "Glow dark"]
+  expect tab.texts(css(".trait.spoiled"))
+    == ["Scent aniseed", "Tips tufts", "Scent carrion", "Tips bells"]
+  tab.hover("Wait till dark")
+  expect tab.texts(css(".trait.considered")) == ["Glow haloed", "Glow dark"]
+}
+
+test "a result that every remaining species shares crosses off none" {
+  tab = open_egg(:submersa, clicks: ["Slice deeply", "Slice thinly", "Stain it"])
+  expect tab.texts(css(".guide h3"))[0] == "Stain: violet crossed off 0"
+  expect tab.texts(css(".possible .title")) == ["Drowned Bride"]
+}
