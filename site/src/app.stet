@@ -2,6 +2,7 @@ import ./game
 import ./views/bench { Bench }
 import ./views/field_guide { FieldGuide }
 import ./views/fungus { Pigments }
+import ./views/garden { Garden }
 import ./words
 
 view Page() {
@@ -12,6 +13,7 @@ view Page() {
     </header>
     <main>
       <div class="outdoors">
+        <Garden/>
         <p class="story" role="status">
           if game.notes.last() is some(note) {
             {words.observation(note)}

@@ -2,7 +2,7 @@
 import storage
 import ./rules/journal { Journal }
 import ./rules/species { Species }
-import ./rules/specimen { Test }
+import ./rules/specimen { Test, portion_count }
 
 var first_egg = random_species()
 live saved = storage.slot("journal", Journal(@first_egg))
@@ -22,6 +22,12 @@ pub live considered: Test? = if @pointed_at is some(test)
 } else {
   none
 }
+
+// The portions that the considered test would use up.
+live first_living = portion_count - @round.specimen.living_portions()
+
+pub live at_stake: List<Int> =
+  List.filled_by(@considered?.cost else 0, index => @first_living + index)
 
 fn random_species() -> Species { Species.all[Random.below(Species.all.size)] }
 

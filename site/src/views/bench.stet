@@ -18,14 +18,13 @@ pub view Bench() {
 
 view Portions() {
   live specimen = game.round.specimen
-  live used = portion_count - @specimen.living_portions()
 
   <div class="portions">
     <ol aria-hidden="true">
       for index, portion in @specimen.portions() key index {
         <li
           class.used={portion is not none}
-          class.at-stake={@used <= index < @used + (game.considered?.cost else 0)}
+          class.at-stake={game.at_stake.has(index)}
           class.kept={index >= portion_count - portions_to_hatch}
         >
           if portion is some(test) { <TestIcon test={test}/> }

@@ -1,0 +1,100 @@
+// The garden round the egg, and the things that the tests leave lying in it. The remainders in this
+// file only scatter things, in a way that's the same on every visit.
+import ../drawing/geometry { Pose, Tube, walk }
+import ../rules/specimen { Test }
+
+pub view Backdrop(is_night: Bool) {
+  <g class="backdrop" class.night={is_night}>
+    <Sky/>
+    for picket in -11..=11 {
+      <path
+        class="fence"
+        d="M{picket * 26 - 9} 0V{-88 - picket * picket % 5}l9-11l9 11V0Zm18-66h8v8h-8Z"
+      />
+    }
+    for bush in -5..=5 {
+      <circle class="hedge" cx={bush * 56} cy="0" r={40 + (bush + 5) * 13 % 22}/>
+    }
+    <Fern x={-262.0} bend={1.0}/>
+    <Fern x={268.0} bend={-0.85}/>
+    <ellipse class="moss" cy="62" rx="370" ry="74"/>
+    for tuft in 1..=30 {
+      <path
+        class="grass"
+        d="M{tuft * 97 % 540 - 270} {16 + tuft * 17 % 32}m-5-8l4 8l1-12l1 12l5-9"
+      />
+    }
+    <ellipse class="shadow" cy="13" rx="70" ry="9"/>
+  </g>
+}
+
+view Sky() {
+  <linearGradient id="evening" x2="0" y2="1">
+    <stop offset="0" stop-color="#39616a"/>
+    <stop offset="0.45" stop-color="#93a17f"/>
+    <stop offset="0.7" stop-color="#efc27e"/>
+  </linearGradient>
+  <rect x="-280" y="-280" width="560" height="330" fill="url(#evening)"/>
+  <g class="night-sky">
+    <rect x="-280" y="-280" width="560" height="330" fill="#0d1626"/>
+    for star in 1..=36 {
+      <circle
+        cx={star * 173 % 540 - 270}
+        cy={star * star * 37 % 170 - 270}
+        r={0.6 + 0.3 * F64(star % 3)}
+      />
+    }
+    <path d="M-208-246a21 21 0 1 0 22 31a19 19 0 0 1-22-31Z"/>
+  </g>
+}
+
+view Fern(x: F64, bend: F64) {
+  for frond in 0..3 {
+    tilt = 0.42 * F64(frond) - 0.2
+    length = 190.0 - 22.0 * F64(frond)
+    curve = walk(Pose { x, y: 20.0 }, length, 18, along => bend * (tilt + along * along))
+    <g class="fern">
+      <path d={Tube { curve, from_radius: 2.0, to_radius: 0.5 }.outline()}/>
+      for index, pose in curve key index {
+        <path
+          d="M0 0Q-12-11-27-7Q-14 3 0 0Q12-11 27-7Q14 3 0 0"
+          transform={pose.transform(1.15 - 0.05 * F64(index))}
+        />
+      }
+    </g>
+  }
+}
+
+pub view Leavings(test: Test) {
+  <g class="leavings">
+    match test {
+      :thin_slice => <Knife pose={Pose { x: 128.0, y: 33.0, heading: -0.08 }}/>
+      :deep_slice => <Knife pose={Pose { x: 196.0, y: -16.0, heading: -1.25 }}/>
+      :stain => <g transform="translate(-172 16)">
+        <path fill="#7a4a1c" d="M-13 0V-26Q-13-33-5-34V-39H5V-34Q13-33 13-26V0Z"/>
+        <path fill="#d8d2c2" d="M-10-6V-22H10V-6ZM-7-38V-44H-4V-56Q0-63 4-56V-44H7V-38Z"/>
+      </g>
+      :warm => <g transform="translate(116 12)">
+        <circle cy="-44" r="22" fill="#ffd57a" opacity="0.18"/>
+        <rect x="-9" y="-32" width="18" height="32" rx="3" fill="#eadfc4"/>
+        <path fill="#ffc24d" d="M0-58C9-44 7-34 0-34S-8-44 0-58Z"/>
+      </g>
+      :short_wait => <Slug pose={Pose { x: -92.0, y: 18.0 }}/>
+      :long_wait => <Slug pose={Pose { x: -128.0, y: 38.0, heading: -0.08 }}/>
+    }
+  </g>
+}
+
+view Knife(pose: Pose) {
+  <g transform={pose.transform(1.0)}>
+    <path fill="#d4dde0" d="M0-4H-48Q-34 8 0 6Z"/>
+    <rect y="-5" width="38" height="9" rx="4" fill="#8c4f2a"/>
+  </g>
+}
+
+view Slug(pose: Pose) {
+  <g class="slug" transform={pose.transform(1.0)}>
+    <path d="M-32 0Q-14-4-6-11Q2-16 10-12Q20-20 22-10Q22 0 10 0Z"/>
+    <path class="feelers" d="M16-14L15-25M20-13L26-22"/>
+  </g>
+}
