@@ -17,6 +17,12 @@
 
 html, body { margin: 0; padding: 0; background: var(--night); }
 
+h1, h2, h3 { font-family: var(--font-heading); }
+
+/* A dialog looks like a leaf of the guide. */
+dialog.leaf { width: min(46rem, 100vw - 1.5rem); max-width: none; background: var(--paper); color: var(--ink); }
+dialog.leaf::backdrop { background: #060b0ab8; }
+
 @keyframes appear { from { opacity: 0; } }
 
 @media (prefers-reduced-motion: reduce) {

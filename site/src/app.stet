@@ -3,6 +3,8 @@ import ./views/bench { Bench }
 import ./views/field_guide { FieldGuide }
 import ./views/fungus { Pigments }
 import ./views/garden { Garden }
+import ./views/species_page { SpeciesPage }
+import ./views/verdict { Verdict }
 import ./words
 
 view Page() {
@@ -14,16 +16,25 @@ view Page() {
     <main>
       <div class="outdoors">
         <Garden/>
-        <p class="story" role="status">
-          if game.notes.last() is some(note) {
-            {words.observation(note)}
-          } else {
-            "A rubbery egg has appeared in the garden. Test it until the guide has one name left, but mind the order: what’s spoiled stays spoiled."
-          }
-        </p>
-        <Bench/>
+        if game.round.ending() is some(ending) {
+          <Verdict ending={ending}/>
+        } else {
+          <Story/>
+          <Bench/>
+        }
       </div>
       <FieldGuide/>
     </main>
+    if game.looked_up is some(species) { <SpeciesPage species={species}/> }
   </div>
+}
+
+view Story() {
+  <p class="story" role="status">
+    if game.notes.last() is some(note) {
+      {words.observation(note)}
+    } else {
+      "A rubbery egg has appeared in the garden. Test it until the guide has one name left, but mind the order: what’s spoiled stays spoiled."
+    }
+  </p>
 }

@@ -4,12 +4,18 @@ import ./rules/journal { Journal }
 import ./rules/species { Species }
 import ./rules/specimen { Test, portion_count }
 
+// More draws make a species that isn't collected yet more likely to be dealt.
+const draws_per_egg = 4
+
 var first_egg = random_species()
 live saved = storage.slot("journal", Journal(@first_egg))
 
 pub live round = @saved.value.round
 pub live notes = @round.notes()
 pub live candidates = @round.candidates()
+
+// The species whose page of the guide is open.
+pub var looked_up: Species? = none
 
 // The test that the pointer or the keyboard is resting on.
 var pointed_at: Test? = none
@@ -34,3 +40,21 @@ fn random_species() -> Species { Species.all[Random.below(Species.all.size)] }
 pub fn consider(test: Test?) { @pointed_at = test }
 
 pub fn run(test: Test) { @saved.change(journal => journal.run(test)) }
+
+pub fn look_up(species: Species?) { @looked_up = species }
+
+pub fn commit_to(name: Species) {
+  @looked_up = none
+  @saved.change(journal => journal.name(name))
+}
+
+pub fn find_egg() {
+  draws = List.filled_by(draws_per_egg, _ => random_species())
+  @saved.change(journal => journal.find_egg(draws))
+  @pointed_at = none
+  Window.focus("bench")
+}
+
+// The second half of a double click can land on a button that the first half brought up. No move
+// can be taken back, so each of their buttons ignores such a click.
+pub fn is_deliberate(click: PointerEvent) -> Bool { click.click_count < 2 }

@@ -1,5 +1,5 @@
 import json
-import test_tabs { BrowserTab, open_tab }
+import test_tabs { BrowserTab, css, open_tab }
 import ./rules/journal { Journal }
 import ./rules/species { Species }
 
@@ -9,4 +9,11 @@ pub fn open_egg(species: Species, clicks: [Str] = []) -> BrowserTab {
   tab.store(:local, "journal", json.encode(Journal(species)))
   for label in clicks { tab.click(label) }
   tab
+}
+
+pub fn look_up(tab: BrowserTab, title: Str) { tab.click(css(".entry .title", text: title)) }
+
+pub fn name_egg(tab: BrowserTab, title: Str) {
+  look_up(tab, title)
+  tab.click("Commit to this name")
 }

@@ -1,6 +1,9 @@
 // The sentences that the page builds from the state of a round.
-import ./rules/specimen { Refusal, Specimen, Test, spoils }
-import ./rules/traits { Reading }
+import ./rules/guide
+import ./rules/round { Ending }
+import ./rules/species { Species }
+import ./rules/specimen { Refusal, Specimen, Test, portion_count, spoils }
+import ./rules/traits { Reading, Trait }
 
 pub fn observation(note: Reading) -> Text {
   match note {
@@ -15,10 +18,11 @@ pub fn observation(note: Reading) -> Text {
 }
 
 pub table culprit(test: Test) -> Str {
-  :thin_slice or :deep_slice => "the knife"
-  :stain                     => "the dye"
-  :warm                      => "the heat"
-  :short_wait or :long_wait  => "the wait"
+  :thin_slice               => "the thin slice"
+  :deep_slice               => "the deep slice"
+  :stain                    => "the dye"
+  :warm                     => "the heat"
+  :short_wait or :long_wait => "the wait"
 }
 
 pub fn excuse(refusal: Refusal) -> Text {
@@ -38,4 +42,36 @@ pub fn warning(test: Test, specimen: Specimen) -> Text {
   )
   if lost.is_empty() { return "Spoils no other test" }
   "Spoils {lost.map(other => other.reads.name).join(" and ")}"
+}
+
+pub fn odds(species: Species, notes: [Reading]) -> Text {
+  if guide.objection(species, notes) is some(note) {
+    return "Ruled out by its {note.trait().name}."
+  }
+
+  match guide.candidates(notes).size {
+    1 => "Nothing else fits the evidence."
+    count => "Naming it now would be a guess, as {count} species fit."
+  }
+}
+
+pub fn outcome(ending: Ending, candidate_count: Int) -> Text {
+  match ending.outcome {
+    :identified => "Identified beyond doubt!"
+    :lucky => "A lucky guess, from {candidate_count} that fit."
+    :mistaken => "You said {ending.named.title}, but it was…"
+  }
+}
+
+pub fn damage(specimen: Specimen) -> Text {
+  var sentences: List<Text> = [
+    "Yours grew from {specimen.living_portions()} of its {portion_count} portions.",
+  ]
+  for test in specimen.tests {
+    lost = [Trait.color, :scent, :glow, :tips].filter(trait => specimen.spoiler(trait) == test)
+    if lost.is_empty() { continue }
+    sentences.push("It lost its {lost.map(trait => trait.name).join(" and ")} to {culprit(test)}.")
+  }
+
+  sentences.join(" ")
 }

@@ -5,6 +5,7 @@ import ../rules/guide
 import ../rules/specimen { Test, portion_count, portions_to_hatch, spoils }
 import ../rules/traits { Trait }
 import ../words
+import ./next_step { NextStep }
 import ./symbols { Labeled }
 
 pub view Bench() {
@@ -13,6 +14,7 @@ pub view Bench() {
     <div class="tests">
       for test in Test.all { <TestCard test={test}/> }
     </div>
+    <NextStep/>
   </section>
 }
 
@@ -54,7 +56,7 @@ view TestCard(test: Test) {
     aria-label={test.label}
     aria-describedby="about-{test.name}"
     aria-disabled={@refusal is not none}
-    on.click={game.run(test)}
+    on.click={if game.is_deliberate(event) { game.run(test) }}
     on.pointerenter={game.consider(test)}
     on.pointerleave={game.consider(none)}
     on.focus={game.consider(test)}

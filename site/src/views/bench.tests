@@ -23,7 +23,7 @@ test "a test shows its result, takes its portions and closes the tests that it s
   expect tab.texts(css(".portions strong")) == ["3 portions to spare"]
   expect tab.count(css(".portions .used")) == 2
   expect tab.is_disabled("Warm it") and tab.is_disabled("Wait three days")
-  expect tab.texts(css(".excuse")) == ["Spoiled by the knife", "Spoiled by the knife"]
+  expect tab.texts(css(".excuse")) == ["Spoiled by the deep slice", "Spoiled by the deep slice"]
   expect tab.texts(css("#thin_slice .risk")) == ["Spoils no other test"]
   expect tab.texts(css("#thin_slice .groups span")) == ["4", "2", "2"]
 }

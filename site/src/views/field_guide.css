@@ -22,7 +22,10 @@ li { margin: 0; }
 .large { --across: 3; gap: 1rem; }
 .crossed-off { --across: 10; gap: 0.4rem; }
 
-.entry { position: relative; display: grid; grid-template-columns: minmax(0, 1fr); gap: 0.2rem; width: 100%; padding: 0; background: none; color: inherit; white-space: normal; }
+.entry { position: relative; display: grid; grid-template-columns: minmax(0, 1fr); gap: 0.2rem; width: 100%; padding: 0; background: none; color: inherit; white-space: normal; cursor: pointer; }
+.entry:hover .title { color: var(--red-ink); }
+.picture { border-radius: 6px; transition: box-shadow 0.15s; }
+.entry:hover .picture { box-shadow: 0 0 0 3px var(--red-ink); }
 .title { font: 0.85rem/1.15 var(--font-heading); text-align: center; }
 .medium .title { font-size: 0.92rem; font-weight: 700; text-align: start; }
 .large .title { font-size: 1.15rem; font-weight: 700; text-align: start; }

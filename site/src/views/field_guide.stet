@@ -65,11 +65,11 @@ view CrossedOff(note: Reading) {
 }
 
 view Entry(species: Species, children: view()) {
-  <div class="entry">
+  <button class="plain entry" on.click={if game.is_deliberate(event) { game.look_up(species) }}>
     <span class="picture"><Plate species={species}/></span>
     <span class="title">{species.title}</span>
     children()
-  </div>
+  </button>
 }
 
 // Leaves out what's already noted, since every species that's left agrees on that.

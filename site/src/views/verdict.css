@@ -1,0 +1,20 @@
+.verdict {
+  display: grid;
+  grid-template-columns: minmax(90px, 1fr) 3fr;
+  gap: 0.7rem 1rem;
+  padding: 1rem;
+  border-radius: 12px;
+  background: var(--paper);
+  color: var(--ink);
+  animation: appear 0.7s;
+}
+
+figure, p, h2 { margin: 0; }
+figcaption { margin-top: 0.2rem; color: var(--faded-ink); font: italic 0.85rem var(--font-heading); text-align: center; }
+h2 { font-size: 1.7rem; outline: none; }
+.outcome { color: #7d5a00; font-size: 0.9rem; font-weight: 700; }
+.identified .outcome { color: #2c6a2f; }
+.mistaken .outcome { color: var(--red-ink); }
+.lore { margin-bottom: 0.4rem; font: italic 1rem/1.3 var(--font-heading); }
+.damage { color: var(--faded-ink); font-size: 0.85rem; }
+footer { display: grid; grid-column: 1 / -1; gap: 0.6rem; }

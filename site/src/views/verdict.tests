@@ -1,0 +1,40 @@
+import test_tabs { css }
+import ../helpers { name_egg, open_egg }
+
+with test_tabs
+
+test "when one species is left, naming it identifies the egg" {
+  tab = open_egg(:ossea, clicks: [
+    "Slice thinly",
+    "Stain it",
+    "Slice deeply",
+    "Name it Bone Chimes",
+  ])
+  expect tab.texts(css(".outcome, .verdict h2")) == ["Identified beyond doubt!", "Bone Chimes"]
+  expect tab.texts(css(".damage")) == [
+    "Yours grew from 4 of its 8 portions. It lost its scent to the thin slice. It lost its color and glow to the dye. It lost its tips to the deep slice.",
+  ]
+}
+
+test "at a dead end the player has to guess, and may be lucky" {
+  tab = open_egg(:avari, clicks: ["Slice deeply", "Slice thinly"])
+  expect tab.has_text(css(".next-step"), "No test that’s left can tell these 2 apart.")
+  name_egg(tab, "Miser's Purse")
+  expect tab.texts(css(".outcome")) == ["A lucky guess, from 2 that fit."]
+}
+
+test "a wrong name is answered with the right one and its plate" {
+  tab = open_egg(:avari)
+  name_egg(tab, "Red Comet")
+  expect tab.texts(css(".outcome, .verdict h2"))
+    == ["You said Red Comet, but it was…", "Miser's Purse"]
+  expect tab.count(css(".verdict .is-amber")) == 1
+}
+
+test "the next egg is whole, even if its button is double-clicked" {
+  tab = open_egg(:avari, clicks: ["Stain it"])
+  name_egg(tab, "Miser's Purse")
+  tab.double_click("Find another egg")
+  expect tab.texts(css(".tally")) == ["40 of 40 still possible"]
+  expect tab.count(css(".egg .living")) == 8 and not tab.is_disabled("Slice thinly")
+}
