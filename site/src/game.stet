@@ -54,7 +54,3 @@ pub fn find_egg() {
   @pointed_at = none
   Window.focus("bench")
 }
-
-// The second half of a double click can land on a button that the first half brought up. No move
-// can be taken back, so each of their buttons ignores such a click.
-pub fn is_deliberate(click: PointerEvent) -> Bool { click.click_count < 2 }

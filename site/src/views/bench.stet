@@ -56,7 +56,7 @@ view TestCard(test: Test) {
     aria-label={test.label}
     aria-describedby="about-{test.name}"
     aria-disabled={@refusal is not none}
-    on.click={if game.is_deliberate(event) { game.run(test) }}
+    on.click={game.run(test)}
     on.pointerenter={game.consider(test)}
     on.pointerleave={game.consider(none)}
     on.focus={game.consider(test)}

@@ -65,7 +65,7 @@ view CrossedOff(note: Reading) {
 }
 
 view Entry(species: Species, children: view()) {
-  <button class="plain entry" on.click={if game.is_deliberate(event) { game.look_up(species) }}>
+  <button class="plain entry" on.click={game.look_up(species)}>
     <span class="picture"><Plate species={species}/></span>
     <span class="title">{species.title}</span>
     children()

@@ -8,9 +8,7 @@ pub view NextStep() {
   <div class="next-step" aria-live="polite">
     if game.candidates is [only] {
       <p>"Only one species fits the evidence."</p>
-      <button class="commit" on.click={if game.is_deliberate(event) { game.commit_to(only) }}>
-        "Name it {only.title}"
-      </button>
+      <button class="commit" on.click={game.commit_to(only)}>"Name it {only.title}"</button>
     } else if @advice is none {
       <p>
         "No test that’s left can tell these {game.candidates.size} apart. Pick one in the guide, and hope."

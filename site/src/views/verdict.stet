@@ -18,9 +18,7 @@ pub view Verdict(ending: Ending) {
       <p class="damage">{words.damage(game.round.specimen)}</p>
     </div>
     <footer>
-      <button class="primary" on.click={if game.is_deliberate(event) { game.find_egg() }}>
-        "Find another egg"
-      </button>
+      <button class="primary" on.click={game.find_egg()}>"Find another egg"</button>
     </footer>
   </section>
 }
