@@ -19,6 +19,10 @@ html, body { margin: 0; padding: 0; background: var(--night); }
 
 h1, h2, h3 { font-family: var(--font-heading); }
 
+/* A button for the dark part of the page. */
+button.quiet { flex: none; border: 1px solid #42594f; background: none; color: var(--paper); box-shadow: none; }
+button.quiet:hover { border-color: var(--gold); }
+
 /* A dialog looks like a leaf of the guide. */
 dialog.leaf { width: min(46rem, 100vw - 1.5rem); max-width: none; background: var(--paper); color: var(--ink); }
 dialog.leaf::backdrop { background: #060b0ab8; }

@@ -6,6 +6,7 @@ h1 em { color: var(--gold); }
 main { display: grid; grid-template-columns: minmax(510px, 5fr) minmax(0, 7fr); align-items: start; gap: 1.25rem; }
 .outdoors { display: grid; gap: 0.6rem; }
 .story { min-height: 2.7em; margin: 0; font: italic 1.05rem/1.35 var(--font-heading); }
+.suspense { display: flex; align-items: start; justify-content: space-between; gap: 1rem; }
 
 @media (min-width: 1001px) and (min-height: 780px) {
   .outdoors { position: sticky; top: 0.75rem; }

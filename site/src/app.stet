@@ -1,4 +1,5 @@
 import ./game
+import ./hatching
 import ./views/bench { Bench }
 import ./views/field_guide { FieldGuide }
 import ./views/fungus { Pigments }
@@ -16,11 +17,16 @@ view Page() {
     <main>
       <div class="outdoors">
         <Garden/>
-        if game.round.ending() is some(ending) {
-          <Verdict ending={ending}/>
-        } else {
-          <Story/>
-          <Bench/>
+        match game.round.ending() {
+          none => {
+            <Story/>
+            <Bench/>
+          }
+          some(ending) if hatching.is_over => <Verdict ending={ending}/>
+          some(ending) => <div class="suspense">
+            <p class="story">"You’ve named it {ending.named.title}. The skin begins to split…"</p>
+            <button class="quiet" autofocus on.click={hatching.skip()}>"Skip ahead"</button>
+          </div>
         }
       </div>
       <FieldGuide/>

@@ -1,5 +1,6 @@
 // The page's state. The journal is saved after every move, so a reload doesn't mend the egg.
 import storage
+import ./hatching
 import ./rules/journal { Journal }
 import ./rules/species { Species }
 import ./rules/specimen { Test, portion_count }
@@ -46,6 +47,7 @@ pub fn look_up(species: Species?) { @looked_up = species }
 pub fn commit_to(name: Species) {
   @looked_up = none
   @saved.change(journal => journal.name(name))
+  hatching.play()
 }
 
 pub fn find_egg() {

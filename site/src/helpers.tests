@@ -16,4 +16,5 @@ pub fn look_up(tab: BrowserTab, title: Str) { tab.click(css(".entry .title", tex
 pub fn name_egg(tab: BrowserTab, title: Str) {
   look_up(tab, title)
   tab.click("Commit to this name")
+  tab.click("Skip ahead")
 }

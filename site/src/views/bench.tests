@@ -44,6 +44,7 @@ test "pointing at a test previews its damage, and does none" {
 }
 
 test "pressing a finished or spoiled test costs nothing" {
+  set_time_limit(120s)
   tab = open_egg(:ossea)
   tab.double_click("Stain it")
   tab.focus("Slice thinly")

@@ -24,12 +24,11 @@ pub view Fungus(adult: Adult, build: Build, progress: F64, steps: Int) {
 
   <g class="fungus is-{adult.paint.word()}">
     if adult.glow == some(:haloed) {
-      <circle class="halo" cy="-120" r={150.0 * progress} fill="url(#halo)"/>
+      <circle class="halo" cy={-120.0 * progress} r={150.0 * progress} fill="url(#halo)"/>
     }
     for index, arm in @arms key index { <Tentacle arm={arm} adult={adult}/> }
     <path
       class="cup"
-      transform="scale({min(1.0, 4.0 * progress)})"
       d="M-31-17Q-22-15-17-6L-11-19L-1-7L9-21L16-6Q22-15 32-16C34 8 20 17 0 17S-34 8-31-17Z"
     />
   </g>

@@ -69,7 +69,7 @@ pub view Leavings(test: Test) {
   <g class="leavings">
     match test {
       :thin_slice => <Knife pose={Pose { x: 128.0, y: 33.0, heading: -0.08 }}/>
-      :deep_slice => <Knife pose={Pose { x: 196.0, y: -16.0, heading: -1.25 }}/>
+      :deep_slice => <Knife pose={Pose { x: 170.0, y: -16.0, heading: -1.25 }}/>
       :stain => <g transform="translate(-172 16)">
         <path fill="#7a4a1c" d="M-13 0V-26Q-13-33-5-34V-39H5V-34Q13-33 13-26V0Z"/>
         <path fill="#d8d2c2" d="M-10-6V-22H10V-6ZM-7-38V-44H-4V-56Q0-63 4-56V-44H7V-38Z"/>

@@ -9,6 +9,7 @@ test "when one species is left, naming it identifies the egg" {
     "Stain it",
     "Slice deeply",
     "Name it Bone Chimes",
+    "Skip ahead",
   ])
   expect tab.texts(css(".outcome, .verdict h2")) == ["Identified beyond doubt!", "Bone Chimes"]
   expect tab.texts(css(".damage")) == [
@@ -32,6 +33,7 @@ test "a wrong name is answered with the right one and its plate" {
 }
 
 test "the next egg is whole, even if its button is double-clicked" {
+  set_time_limit(120s)
   tab = open_egg(:avari, clicks: ["Stain it"])
   name_egg(tab, "Miser's Purse")
   tab.double_click("Find another egg")

@@ -1,0 +1,43 @@
+import test_tabs { css, wait }
+import ../drawing/shapes
+import ../helpers { look_up, name_egg, open_egg }
+
+with test_tabs
+
+test "the egg trembles and unfurls before the verdict is given" {
+  tab = open_egg(:submersa, clicks: ["Slice thinly", "Slice deeply"])
+  tab.set_frame_rate(4)
+  tab.click("Name it Drowned Bride")
+  expect tab.count(css(".trembling .egg")) == 1 and tab.count(css(".test")) == 0
+  wait(3s)
+  arm = css(".hatchling .outer[data-portion='7'] .flesh")
+  half_grown = tab.attribute(arm, "d")
+  expect not tab.is_visible("Identified beyond doubt!")
+  wait(5s)
+  expect tab.attribute(arm, "d") != half_grown and tab.is_visible("Identified beyond doubt!")
+}
+
+test "sliced portions grow no arms, and spoiled traits don't show" {
+  tab = open_egg(:cometes, clicks: ["Slice deeply", "Stain it"])
+  name_egg(tab, "Red Comet")
+  arms = List.filled_by(8, portion => tab.count(css(".hatchling [data-portion='{portion}']")))
+  expect arms == [0, 0, 0, 2, 2, 2, 2, 2]
+  expect tab.count(css(".hatchling .flesh[fill='url(#flesh-green)']")) == 10
+  expect tab.count(css(".garden .tip, .garden .halo, .garden .whiff, .garden .is-scarlet")) == 0
+}
+
+test "what hatches is the real species, whatever it was named" {
+  tab = open_egg(:cometes)
+  name_egg(tab, "Bone Chimes")
+  expect tab.count(css(".hatchling .flesh[fill='url(#flesh-scarlet)']")) == 16
+  expect tab.count(css(".hatchling .tip[d='{shapes.tip_path(:stars)}']")) == 16
+  expect tab.count(css(".hatchling .halo")) == 1 and tab.count(css(".whiff .is-honey")) == 4
+}
+
+test "a reload during the hatching doesn't take the name back" {
+  tab = open_egg(:cometes)
+  look_up(tab, "Bone Chimes")
+  tab.click("Commit to this name")
+  tab.reload()
+  expect tab.is_visible("You said Bone Chimes, but it was…")
+}
