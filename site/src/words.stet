@@ -1,5 +1,6 @@
 // The sentences that the page builds from the state of a round.
 import ./rules/guide
+import ./rules/key { Advice }
 import ./rules/round { Ending }
 import ./rules/species { Species }
 import ./rules/specimen { Refusal, Specimen, Test, portion_count, spoils }
@@ -74,4 +75,14 @@ pub fn damage(specimen: Specimen) -> Text {
   }
 
   sentences.join(" ")
+}
+
+pub fn hint(advice: Advice) -> Text {
+  prospect = if advice.outlook.in_doubt == 0 {
+    "Whatever you find, you can still get to one name."
+  } else {
+    "But you may have to guess in the end."
+  }
+
+  "“{advice.test.label}. {prospect}”"
 }

@@ -18,3 +18,9 @@ h2 { font-size: 1.7rem; outline: none; }
 .lore { margin-bottom: 0.4rem; font: italic 1rem/1.3 var(--font-heading); }
 .damage { color: var(--faded-ink); font-size: 0.85rem; }
 footer { display: grid; grid-column: 1 / -1; gap: 0.6rem; }
+
+dl { display: grid; grid-template-columns: 1fr 1fr; gap: 0.75rem; margin: 0; padding-top: 0.5rem; border-top: 1px solid #d6caab; font-size: 0.8rem; }
+dl > div { display: block; }
+dt { color: var(--ink); font-weight: 700; }
+dd { display: flex; flex-wrap: wrap; gap: 3px; margin: 0.2rem 0 0; }
+.step { padding: 0 0.4rem; border-radius: 4px; background: #e3d8bc; font-size: 0.75rem; }

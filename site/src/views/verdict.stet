@@ -1,7 +1,9 @@
 // What the egg turned out to be.
 import ../game
 import ../lore
-import ../rules/round { Ending }
+import ../rules/guide
+import ../rules/key
+import ../rules/round { Ending, Round }
 import ../words
 import ./fungus { Plate }
 
@@ -18,7 +20,26 @@ pub view Verdict(ending: Ending) {
       <p class="damage">{words.damage(game.round.specimen)}</p>
     </div>
     <footer>
+      <dl class="routes">
+        <Route who="You" played={game.round}/>
+        <Route who="The mycologist" played={key.follow(ending.answer)}/>
+      </dl>
       <button class="primary" on.click={game.find_egg()}>"Find another egg"</button>
     </footer>
   </section>
+}
+
+// The tests of a round, with the number of species that each one left.
+view Route(who: Str, played: Round) {
+  <div>
+    <dt>"{who} kept {played.specimen.living_portions()} portions"</dt>
+    <dd>
+      if played.specimen.tests.is_empty() { <span class="step">"No tests"</span> }
+      for index, test in played.specimen.tests key index {
+        <span class="step">
+          "{test.label} → " <b>"{guide.candidates(played.notes()[..index + 1]).size}"</b>
+        </span>
+      }
+    </dd>
+  </div>
 }

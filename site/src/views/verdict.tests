@@ -40,3 +40,17 @@ test "the next egg is whole, even if its button is double-clicked" {
   expect tab.texts(css(".tally")) == ["40 of 40 still possible"]
   expect tab.count(css(".egg .living")) == 8 and not tab.is_disabled("Slice thinly")
 }
+
+test "the verdict sets the player's tests beside a route that identifies the egg" {
+  tab = open_egg(:avari, clicks: ["Slice deeply", "Slice thinly"])
+  name_egg(tab, "Rusty Rattrap")
+  expect tab.texts(css(".routes div:first-child :is(dt, .step)"))
+    == ["You kept 5 portions", "Slice deeply → 8", "Slice thinly → 2"]
+  expect tab.texts(css(".routes div:last-child :is(dt, .step)")) == [
+    "The mycologist kept 3 portions",
+    "Slice thinly → 10",
+    "Wait till dark → 4",
+    "Stain it → 2",
+    "Wait three days → 1",
+  ]
+}
