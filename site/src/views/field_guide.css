@@ -24,7 +24,7 @@ li { margin: 0; }
 
 .entry { position: relative; display: grid; grid-template-columns: minmax(0, 1fr); gap: 0.2rem; width: 100%; padding: 0; background: none; color: inherit; white-space: normal; cursor: pointer; }
 .entry:hover .title { color: var(--red-ink); }
-.picture { border-radius: 6px; transition: box-shadow 0.15s; }
+.picture { border-radius: 6px; transition: box-shadow 0.15s, opacity 0.7s; }
 .entry:hover .picture { box-shadow: 0 0 0 3px var(--red-ink); }
 .title { font: 0.85rem/1.15 var(--font-heading); text-align: center; }
 .medium .title { font-size: 0.92rem; font-weight: 700; text-align: start; }
@@ -38,10 +38,11 @@ li { margin: 0; }
 .spoiled { opacity: 0.45; }
 .spoiled small { text-decoration: line-through; }
 
-.crossed-off .picture { opacity: 0.35; }
+.ruled-out .picture, .ruled-out .traits { opacity: 0.35; }
 .crossed-off .title { color: var(--faded-ink); font-size: 0.72rem; }
 .cross { position: absolute; top: 0; left: 0; width: 100%; height: auto; }
-.cross path { fill: none; stroke: var(--red-ink); stroke-width: 4; stroke-linecap: round; stroke-dasharray: 110; animation: cross-off 0.4s backwards; }
+.cross path { fill: none; stroke: var(--red-ink); stroke-width: 4; stroke-linecap: round; stroke-dasharray: 110; }
+.possible .cross path { animation: cross-off 0.4s backwards; }
 
 @keyframes cross-off { from { stroke-dashoffset: 110; } }
 

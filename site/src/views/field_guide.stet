@@ -29,18 +29,27 @@ pub view FieldGuide() {
 }
 
 view Plates() {
-  live size = entry_size(game.candidates.size)
+  // A new note first crosses species off where they stand, and a moment later they're filed below.
+  var filed_count = game.notes.size
+  live filed: List<Reading> = game.notes[..min(@filed_count, game.notes.size)]
+  live standing = guide.candidates(@filed)
+  live size = entry_size(@standing.size)
+
+  task file_notes {
+    restart on game.notes
+
+    if game.notes.size > @filed_count { await sleep(1400ms) }
+    @filed_count = game.notes.size
+  }
 
   <ul class="possible {@size.name}">
-    for species in game.candidates {
-      <li>
-        <Entry species={species}>
-          if @size != :thumbnail { <Traits species={species}/> }
-        </Entry>
-      </li>
+    for index, species in @standing key species {
+      <Entry species={species} position={index}>
+        if @size != :thumbnail { <Traits species={species} known={@filed}/> }
+      </Entry>
     }
   </ul>
-  for note in game.notes.reversed() key note.trait() { <CrossedOff note={note}/> }
+  for note in @filed.reversed() key note.trait() { <CrossedOff note={note}/> }
 }
 
 view CrossedOff(note: Reading) {
@@ -52,30 +61,31 @@ view CrossedOff(note: Reading) {
     <small>" crossed off {@ruled_out.size}"</small>
   </h3>
   <ul class="crossed-off by-{note.trait().name}">
-    for index, species in @ruled_out key species {
-      <li>
-        <Entry species={species}>
-          <svg class="cross" viewBox="0 0 100 94" aria-hidden="true">
-            <path d="M14 12Q52 42 88 82M86 12Q46 44 12 84" style.animation-delay="{25 * index}ms"/>
-          </svg>
-        </Entry>
-      </li>
-    }
+    for species in @ruled_out { <Entry species={species}/> }
   </ul>
 }
 
-view Entry(species: Species, children: view()) {
-  <button class="plain entry" on.click={game.look_up(species)}>
-    <span class="picture"><Plate species={species}/></span>
-    <span class="title">{species.title}</span>
-    children()
-  </button>
+view Entry(species: Species, position: Int = 0, children: view() = view() {}) {
+  live is_ruled_out = not game.candidates.has(species)
+
+  <li class.ruled-out={@is_ruled_out}>
+    <button class="plain entry" on.click={game.look_up(species)}>
+      <span class="picture"><Plate species={species}/></span>
+      <span class="title">{species.title}</span>
+      if @is_ruled_out {
+        <svg class="cross" viewBox="0 0 100 94" role="img" aria-label="Crossed off">
+          <path d="M14 12Q52 42 88 82M86 12Q46 44 12 84" style.animation-delay="{15 * position}ms"/>
+        </svg>
+      }
+      children()
+    </button>
+  </li>
 }
 
 // Leaves out what's already noted, since every species that's left agrees on that.
-view Traits(species: Species) {
+view Traits(species: Species, known: [Reading]) {
   <span class="traits">
-    for trait in Trait.all if game.round.note_on(trait) is none {
+    for trait in Trait.all if not known.any(note => note.trait() == trait) {
       <span
         class="trait"
         class.considered={game.considered?.reads == trait}

@@ -1,5 +1,5 @@
-import test_tabs { css, open_tab }
-import ../helpers { open_egg }
+import test_tabs { css, open_tab, wait }
+import ../helpers { name_egg, open_egg }
 
 with test_tabs
 
@@ -13,6 +13,7 @@ test "the guide opens with a plate for each of forty species" {
 
 test "each result crosses off the species that it contradicts, with the latest on top" {
   tab = open_egg(:ossea, clicks: ["Slice deeply", "Slice thinly"])
+  wait(2s)
   expect tab.texts(css(".tally")) == ["2 of 40 still possible"]
   expect tab.texts(css(".possible .title")) == ["Frost Stag", "Bone Chimes"]
   expect tab.texts(css(".guide h3"))
@@ -26,6 +27,7 @@ test "each result crosses off the species that it contradicts, with the latest o
 
 test "the species that are left show the traits that haven't been read" {
   tab = open_egg(:ossea, clicks: ["Slice deeply", "Slice thinly"])
+  wait(2s)
   expect tab.texts(css(".trait:not(.spoiled)"))
     == ["Stain blue", "Glow haloed", "Stain green", "Glow dark"]
   expect tab.texts(css(".trait.spoiled"))
@@ -36,6 +38,22 @@ test "the species that are left show the traits that haven't been read" {
 
 test "a result that every remaining species shares crosses off none" {
   tab = open_egg(:submersa, clicks: ["Slice deeply", "Slice thinly", "Stain it"])
+  wait(2s)
   expect tab.texts(css(".guide h3"))[0] == "Stain: violet crossed off 0"
   expect tab.texts(css(".possible .title")) == ["Drowned Bride"]
+}
+
+test "species are crossed off where they stand before they're filed away" {
+  tab = open_egg(:ossea, clicks: ["Slice deeply"])
+  expect tab.count(css(".possible .cross")) == 32 and tab.count(css(".crossed-off")) == 0
+  wait(2s)
+  expect tab.count(css(".possible .cross")) == 0 and tab.count(css(".crossed-off .cross")) == 32
+}
+
+test "a new egg wipes the crosses, even those that weren't filed yet" {
+  tab = open_egg(:ossea, clicks: ["Slice deeply"])
+  name_egg(tab, "Bone Chimes")
+  tab.click("Find another egg")
+  wait(2s)
+  expect tab.count(css(".possible .entry")) == 40 and tab.count(css(".cross")) == 0
 }
