@@ -72,6 +72,11 @@ pub fn Specimen.spoiler(self, trait: Trait) -> Test? {
 
 pub fn Specimen.is_spoiled(self, trait: Trait) -> Bool { @tests.any(test => spoils(test, trait)) }
 
+// Whether a trait was spoiled before anyone had read it.
+pub fn Specimen.is_lost(self, trait: Trait) -> Bool {
+  @is_spoiled(trait) and not @tests.any(test => test.reads == trait)
+}
+
 pub fn Specimen.refusal(self, test: Test) -> Refusal? {
   claim (result is none)
     == (not @tests.has(test) and not @is_spoiled(test.reads) and test.cost <= @spare_portions())

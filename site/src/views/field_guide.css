@@ -11,6 +11,8 @@ header { display: flex; flex-wrap: wrap; align-items: baseline; gap: 0 0.9rem; m
 h2 { margin: 0; font-size: 1.4rem; line-height: 1.7; }
 .tally { margin: 0 auto 0 0; color: var(--faded-ink); }
 .tally strong { color: var(--red-ink); font: 700 1.4rem var(--font-heading); }
+header :global([role="tablist"]) { margin: 0; border: 0; box-shadow: none; }
+.guide :global([role="tabpanel"]) { margin: 0; padding: 0; }
 
 h3 { display: flex; align-items: center; gap: 0.4em; margin: 1rem 0 0.4rem; padding-top: 0.5rem; border-top: 1px solid #d6caab; font-size: 1rem; }
 h3 small { margin-left: auto; color: var(--red-ink); font: italic 0.95rem var(--font-heading); }

@@ -1,10 +1,17 @@
 // The field guide: the species that are still possible, and under them those that are crossed off.
+import widgets/tabs
 import ../game
 import ../rules/guide
 import ../rules/species { Species }
 import ../rules/traits { Reading, Trait }
 import ./fungus { Plate }
 import ./symbols { Labeled }
+import ./trait_table { TraitTable }
+
+table Layout | label: Str {
+  plates     | "Plates"
+  rows       | "Table"
+}
 
 // As the list gets shorter, each entry has room to say more.
 type EntrySize = thumbnail | medium | large
@@ -16,6 +23,8 @@ table entry_size(count: Size) -> EntrySize {
 }
 
 pub view FieldGuide() {
+  var layout = Layout.plates
+
   <section class="guide" aria-label="Field guide">
     <header>
       <h2>"Field guide"</h2>
@@ -23,8 +32,22 @@ pub view FieldGuide() {
         <strong>"{game.candidates.size}"</strong>
         " of {Species.all.size} still possible"
       </p>
+      <tabs.Tabs
+        id="layout"
+        aria-label="Layout"
+        items={Layout.all}
+        selected={@layout}
+        on.select={@layout = value}
+      >
+        view label(choice) { {choice.label} }
+      </tabs.Tabs>
     </header>
-    <Plates/>
+    <tabs.Panel id="layout">
+      match @layout {
+        :plates => <Plates/>
+        :rows => <TraitTable/>
+      }
+    </tabs.Panel>
   </section>
 }
 

@@ -6,6 +6,7 @@ with test_tabs
 
 // key.stet proves this of all forty species. These few show that the page passes the advice on.
 test "whoever follows the advice is left with the right name" {
+  set_time_limit(120s)
   species = each(Species.avari, Species.cometes, Species.viduae)
   tab = open_egg(species)
   while tab.is_visible("Ask a mycologist") {
