@@ -4,6 +4,7 @@ import ./views/bench { Bench }
 import ./views/field_guide { FieldGuide }
 import ./views/fungus { Pigments }
 import ./views/garden { Garden }
+import ./views/masthead { Masthead }
 import ./views/species_page { SpeciesPage }
 import ./views/verdict { Verdict }
 import ./words
@@ -11,9 +12,7 @@ import ./words
 view Page() {
   <div class="page light">
     <Pigments/>
-    <header>
-      <h1>"One Egg, " <em>"Forty Fungi"</em></h1>
-    </header>
+    <Masthead/>
     <main>
       <div class="outdoors">
         <Garden/>

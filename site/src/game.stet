@@ -11,6 +11,8 @@ const draws_per_egg = 4
 var first_egg = random_species()
 live saved = storage.slot("journal", Journal(@first_egg))
 
+pub live egg_number = @saved.value.egg_number
+pub live collection = @saved.value.collection
 pub live round = @saved.value.round
 pub live notes = @round.notes()
 pub live candidates = @round.candidates()

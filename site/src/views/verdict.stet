@@ -18,6 +18,9 @@ pub view Verdict(ending: Ending) {
       <h2 tabindex="-1" autofocus>{ending.answer.title}</h2>
       <p class="lore">{lore.about(ending.answer)}</p>
       <p class="damage">{words.damage(game.round.specimen)}</p>
+      if ending.outcome == :lucky {
+        <p class="reminder">"A guess doesn’t count toward your collection."</p>
+      }
     </div>
     <footer>
       <dl class="routes">

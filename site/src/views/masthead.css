@@ -1,0 +1,18 @@
+header { display: flex; flex-wrap: wrap; align-items: center; gap: 0.3rem 0.5rem; padding: 0.7rem 0; }
+h1 { flex: 1 1 18rem; margin: 0; font-size: 1.8rem; font-weight: 400; }
+h1 em { color: var(--gold); }
+.egg-number { margin-right: auto; padding-right: 0.4rem; color: var(--mist); font: italic 1rem var(--font-heading); }
+
+.top { display: flex; align-items: center; justify-content: space-between; }
+h2 { margin: 0; font-size: 1.6rem; }
+ol, p { font: 1.08rem/1.4 var(--font-heading); }
+ol li { margin-top: 0.7rem; }
+
+.collection { display: grid; grid-template-columns: repeat(8, minmax(0, 1fr)); gap: 0.4rem; padding: 0; list-style: none; }
+.collection li { margin: 0; color: var(--faded-ink); font: 0.78rem/1.15 var(--font-heading); text-align: center; }
+.collection .collected { color: var(--ink); font-weight: 700; }
+.gap { display: grid; place-items: center; aspect-ratio: 310 / 290; border: 1px dashed #c4b694; border-radius: 6px; color: #b5a57f; font-size: 1.3rem; }
+
+@media (max-width: 600px) {
+  .collection { grid-template-columns: repeat(4, minmax(0, 1fr)); }
+}

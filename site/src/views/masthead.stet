@@ -1,0 +1,82 @@
+// The top of the page, and the two dialogs that open from it.
+import icons { Icon }
+import widgets/dialog
+import ../game
+import ../rules/species { Species }
+import ../rules/specimen { portion_count, portions_to_hatch }
+import ./fungus { Plate }
+
+type Topic = rules | collection
+
+pub view Masthead() {
+  var open: Topic? = none
+
+  <header>
+    <h1>"One Egg, " <em>"Forty Fungi"</em></h1>
+    <span class="egg-number">"Egg no. {game.egg_number}"</span>
+    <button class="quiet" on.click={@open = :collection}>
+      <Icon name={icons.sprout}/>"Collected: {game.collection.size}"
+    </button>
+    <button class="quiet" on.click={@open = :rules}>"How to play"</button>
+  </header>
+  match @open {
+    some(:rules) => <Leaflet title="How to play" on.close={@open = none}><Rules/></Leaflet>
+    some(:collection) => <Leaflet title="Your collection" on.close={@open = none}>
+      <Collection/>
+    </Leaflet>
+    none => {}
+  }
+}
+
+view Leaflet(title: Str, children: view(), on.close) {
+  <dialog.Dialog class="leaf" aria-label={title} on.close={on.close()}>
+    <div class="top">
+      <h2>{title}</h2>
+      <button on.click={on.close()}>"Close"</button>
+    </div>
+    children()
+  </dialog.Dialog>
+}
+
+view Rules() {
+  <ol>
+    <li>
+      <strong>"Spend portions on tests. "</strong>
+      "The egg has {portion_count}, and needs {portions_to_hatch} to hatch. "
+      "A portion that’s sliced, stained or warmed never grows. Nor does one that the slugs eat "
+      "while you wait."
+    </li>
+    <li>
+      <strong>"Mind the order. "</strong>
+      "Any cut lets the scent escape, and a deep one nips off the tips. Dye hides the color and "
+      "the glow. Heat or a long wait makes the skin too tough to stain. You keep what you’ve "
+      "already noted."
+    </li>
+    <li>
+      <strong>"Study the guide. "</strong>
+      "It crosses off each species that a result contradicts. Look for lookalikes among the rest, "
+      "and save the test that tells them apart."
+    </li>
+    <li>
+      <strong>"Name it, and watch it hatch. "</strong>
+      "You may guess at any time, but you collect a species only if you’ve ruled out all the "
+      "others. With care, that can be done for every egg."
+    </li>
+  </ol>
+}
+
+view Collection() {
+  <p>"You’ve identified {game.collection.size} of the {Species.all.size} species beyond doubt."</p>
+  <ul class="collection">
+    for species in Species.all {
+      <li class.collected={game.collection.has(species)}>
+        if game.collection.has(species) {
+          <Plate species={species}/>
+        } else {
+          <span class="gap" role="img" aria-label="Not collected"><Icon name={icons.egg}/></span>
+        }
+        {species.title}
+      </li>
+    }
+  </ul>
+}

@@ -1,0 +1,28 @@
+import test_tabs { css }
+import ../helpers { name_egg, open_egg }
+
+with test_tabs
+
+test "an identified species is collected, and stays so for the next egg and the next visit" {
+  tab = open_egg(:submersa, clicks: ["Slice thinly", "Slice deeply"])
+  name_egg(tab, "Drowned Bride")
+  tab.click("Find another egg")
+  tab.reload()
+  expect tab.is_visible("Egg no. 2")
+  tab.click("Collected: 1")
+  expect tab.texts(css(".collected")) == ["Drowned Bride"] and tab.count(css(".gap")) == 39
+}
+
+test "a lucky guess isn't collected, and the verdict says so" {
+  tab = open_egg(:submersa)
+  name_egg(tab, "Drowned Bride")
+  expect tab.is_visible("Collected: 0")
+  expect tab.is_visible("A guess doesn’t count toward your collection.")
+}
+
+test "the rules can be read in the middle of a round" {
+  tab = open_egg(:submersa, clicks: ["Warm it", "How to play"])
+  expect tab.has_text(css("dialog"), "The egg has 8, and needs 3 to hatch.")
+  tab.click("Close")
+  expect tab.count(css("dialog")) == 0 and tab.texts(css(".result")) == ["carrion"]
+}
