@@ -3,7 +3,13 @@ import ../drawing/egg_shape
 import ../drawing/shapes
 import ../game
 import ../rules/specimen { Test }
+import ../rules/traits { Reading, Trait }
 import ./symbols { Symbol }
+
+// A trait shows on the egg from when it's read until it's spoiled.
+fn on_show(trait: Trait) -> Reading? {
+  if game.round.specimen.is_spoiled(trait) { none } else { game.round.note_on(trait) }
+}
 
 pub view Egg() {
   // The dye covers the natural color, even where that had been laid bare.
@@ -11,7 +17,9 @@ pub view Egg() {
   live tint: Literal = @dye?.word() else game.round.note_on(:color)?.word() else "unknown"
 
   <g class="egg is-{@tint}">
-    if game.notes.has(:glow(:haloed)) { <circle class="halo" cy="-75" r="165" fill="url(#halo)"/> }
+    if on_show(:glow) == some(:glow(:haloed)) {
+      <circle class="halo" cy="-75" r="165" fill="url(#halo)"/>
+    }
     for portion, used_by in game.round.specimen.portions() key portion {
       <Segment portion={portion} used_by={used_by} is_dyed={@dye is not none}/>
     }
@@ -48,13 +56,13 @@ view Scar(test: Test) {
 }
 
 view SignsOfLife(portion: Int) {
-  if game.notes.has(:glow(:speckled)) {
+  if on_show(:glow) == some(:glow(:speckled)) {
     for row in 0..5 {
       spot = egg_shape.spot(portion, 0.2 + 0.11 * F64(row) + 0.035 * F64((portion + row * row) % 3))
       <circle class="speck" cx={spot.x} cy={spot.y} r="3.2"/>
     }
   }
-  if game.round.note_on(:tips) is some(:tips(tips)) {
+  if on_show(:tips) is some(:tips(tips)) {
     <g class="bud" transform={egg_shape.spot(portion, 0.8).transform(1.1)}>
       <path d="M-3 0L-1.2-28H1.2L3 0"/>
       <path d={shapes.tip_path(tips)} transform="translate(0 -28)"/>

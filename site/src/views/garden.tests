@@ -29,3 +29,10 @@ test "the dye covers the color that a slice had shown" {
   tab.click("Stain it")
   expect tab.count(css(".egg.is-green")) == 1 and tab.count(css(".garden .is-scarlet")) == 0
 }
+
+test "the glow and the tips leave the egg when they're spoiled, but stay in the notes" {
+  dyed = open_egg(:cometes, clicks: ["Wait till dark", "Stain it"])
+  expect dyed.count(css(".egg .halo")) == 0 and dyed.texts(css(".result")) == ["green", "haloed"]
+  cut = open_egg(:cometes, clicks: ["Wait three days", "Slice deeply"])
+  expect cut.count(css(".egg .bud")) == 0 and cut.texts(css(".result")) == ["wavy", "stars"]
+}
