@@ -3,7 +3,7 @@ import ./rules/guide
 import ./rules/key { Advice }
 import ./rules/round { Ending }
 import ./rules/species { Species }
-import ./rules/specimen { Refusal, Specimen, Test, portion_count, spoils }
+import ./rules/specimen { Refusal, Specimen, Test, portion_count }
 import ./rules/traits { Reading, Trait }
 
 pub fn observation(note: Reading) -> Text {
@@ -34,16 +34,11 @@ pub fn excuse(refusal: Refusal) -> Text {
   }
 }
 
-// Leaves out the traits that are already noted or spoiled, since those can't be lost again.
-pub fn warning(test: Test, specimen: Specimen) -> Text {
-  lost = Test.all.filter(
-    other => spoils(test, other.reads)
-      and not specimen.tests.has(other)
-      and not specimen.is_spoiled(other.reads)
-  )
-  if lost.is_empty() { return "Spoils no other test" }
-  "Spoils {lost.map(other => other.reads.name).join(" and ")}"
+pub fn warning(at_risk: [Trait]) -> Text {
+  if at_risk.is_empty() { "Spoils no other test" } else { "Spoils {listed(at_risk)}" }
 }
+
+fn listed(traits: [Trait]) -> Text { traits.map(trait => trait.name).join(" and ") }
 
 pub fn odds(species: Species, notes: [Reading]) -> Text {
   if guide.objection(species, notes) is some(note) {
@@ -71,7 +66,7 @@ pub fn damage(specimen: Specimen) -> Text {
   for test in specimen.tests {
     lost = [Trait.color, :scent, :glow, :tips].filter(trait => specimen.spoiler(trait) == test)
     if lost.is_empty() { continue }
-    sentences.push("It lost its {lost.map(trait => trait.name).join(" and ")} to {culprit(test)}.")
+    sentences.push("It lost its {listed(lost)} to {culprit(test)}.")
   }
 
   sentences.join(" ")

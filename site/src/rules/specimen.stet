@@ -72,9 +72,14 @@ pub fn Specimen.spoiler(self, trait: Trait) -> Test? {
 
 pub fn Specimen.is_spoiled(self, trait: Trait) -> Bool { @tests.any(test => spoils(test, trait)) }
 
+fn Specimen.was_read(self, trait: Trait) -> Bool { @tests.any(test => test.reads == trait) }
+
 // Whether a trait was spoiled before anyone had read it.
-pub fn Specimen.is_lost(self, trait: Trait) -> Bool {
-  @is_spoiled(trait) and not @tests.any(test => test.reads == trait)
+pub fn Specimen.is_lost(self, trait: Trait) -> Bool { @is_spoiled(trait) and not @was_read(trait) }
+
+// The traits that this test would spoil, apart from those that are already read or spoiled.
+pub fn Specimen.put_at_risk(self, test: Test) -> List<Trait> {
+  Trait.all.filter(trait => spoils(test, trait) and not @was_read(trait) and not @is_spoiled(trait))
 }
 
 pub fn Specimen.refusal(self, test: Test) -> Refusal? {

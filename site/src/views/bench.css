@@ -49,11 +49,12 @@ li.used { border: 1px dashed #62756d; background: none; color: var(--mist); }
 .name { display: flex; align-items: center; gap: 0.4rem; font: 700 1rem/1.3 var(--font-heading); }
 .about { display: flex; flex: 1; flex-direction: column; font-size: 0.8rem; line-height: 1.45; }
 .risk { margin-bottom: 0.3rem; color: var(--alarm); }
+.harmless { color: var(--mist); }
 .excuse { margin-top: auto; font-style: italic; }
 .result { margin-top: auto; font: italic 1.45rem var(--font-heading); animation: appear 0.6s; }
 
 .groups { display: flex; gap: 2px; margin-top: auto; }
-.groups span { flex-basis: 0; min-width: 1.1em; border-radius: 4px; background: #47665a; font-size: 0.72rem; text-align: center; }
+.groups span { display: flex; flex-basis: 0; align-items: center; justify-content: center; gap: 1px; padding: 2px; border-radius: 4px; background: #47665a; font-size: 0.72rem; }
 
 @media (max-width: 560px) {
   .tests { grid-template-columns: 1fr 1fr; }

@@ -6,7 +6,7 @@ import ../rules/specimen { Test, portion_count, portions_to_hatch, spoils }
 import ../rules/traits { Trait }
 import ../words
 import ./next_step { NextStep }
-import ./symbols { Labeled }
+import ./symbols { Badge, Labeled }
 
 pub view Bench() {
   <section class="bench" id="bench" tabindex="-1" aria-label="Tests">
@@ -73,7 +73,8 @@ view TestCard(test: Test) {
       } else if @refusal is some(refusal) {
         <span class="excuse">{words.excuse(refusal)}</span>
       } else {
-        <span class="risk">{words.warning(test, game.round.specimen)}</span>
+        at_risk = game.round.specimen.put_at_risk(test)
+        <span class="risk" class.harmless={at_risk.is_empty()}>{words.warning(at_risk)}</span>
         <Split trait={test.reads}/>
       }
     </span>
@@ -82,14 +83,13 @@ view TestCard(test: Test) {
 
 // How many species each possible result would leave.
 view Split(trait: Trait) {
-  live sizes = guide.split(game.candidates, trait).map(group => group.members.size)
-
-  <span
-    class="groups"
-    role="img"
-    aria-label="Would leave {@sizes.map(size => "{size}").join(" or ")} species"
-  >
-    for index, size in @sizes key index { <span style.flex-grow={size}>"{size}"</span> }
+  <span class="groups">
+    for group in guide.split(game.candidates, trait) {
+      size = group.members.size
+      <span style.flex-grow={size} role="img" aria-label="{group.reading.word()} leaves {size}">
+        <Badge reading={group.reading}/>"{size}"
+      </span>
+    }
   </span>
 }
 

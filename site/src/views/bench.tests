@@ -14,6 +14,7 @@ test "each card gives its price, what it spoils, and how it would split the fort
     "Spoils stain", "Spoils no other test", "Spoils stain",
   ]
   expect tab.texts(css("#warm .groups span")) == ["14", "13", "13"]
+  expect tab.count(css("#warm [aria-label='honey leaves 14'] .is-honey")) == 1
   expect tab.texts(css(".portions p")) == ["5 portions to spare, and 3 to hatch from"]
 }
 

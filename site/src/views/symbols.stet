@@ -4,9 +4,13 @@ import ../rules/traits { Reading }
 
 pub view Labeled(reading: Reading) {
   <span class="labeled">
-    <svg viewBox="-12 -12 24 24" aria-hidden="true"><Symbol reading={reading}/></svg>
+    <Badge reading={reading}/>
     {reading.word()}
   </span>
+}
+
+pub view Badge(reading: Reading) {
+  <svg viewBox="-12 -12 24 24" aria-hidden="true"><Symbol reading={reading}/></svg>
 }
 
 pub view Symbol(reading: Reading) {
