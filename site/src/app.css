@@ -5,11 +5,16 @@ main { display: grid; grid-template-columns: minmax(510px, 5fr) minmax(0, 7fr); 
 .story { min-height: 2.7em; margin: 0; font: italic 1.05rem/1.35 var(--font-heading); }
 .suspense { display: flex; align-items: start; justify-content: space-between; gap: 1rem; }
 
+/* The tests stay at hand while the guide is scrolled, if there is room for them. */
 @media (min-width: 1001px) and (min-height: 780px) {
-  .outdoors { position: sticky; top: 0.75rem; }
+  .outdoors:has(> .story) { position: sticky; top: 0.75rem; }
 }
 
 @media (max-width: 1000px) {
   .page { max-width: 720px; padding-inline: 0.75rem; }
   main { grid-template-columns: minmax(0, 1fr); }
+}
+
+@media (max-width: 520px) {
+  .story { min-height: 4.05em; }
 }

@@ -44,7 +44,7 @@ view Sky() {
         r={0.6 + 0.3 * F64(star % 3)}
       />
     }
-    <path d="M-208-246a21 21 0 1 0 22 31a19 19 0 0 1-22-31Z"/>
+    <path d="M-168-254a21 21 0 1 0 22 31a19 19 0 0 1-22-31Z"/>
   </g>
 }
 

@@ -15,5 +15,6 @@ footer { display: flex; flex-wrap: wrap; grid-column: 1 / -1; align-items: cente
 
 @media (max-width: 600px) {
   article { grid-template-columns: 1fr; }
+  .odds { flex-basis: 100%; }
   article > :global(.plate) { max-height: 28dvh; }
 }

@@ -1,0 +1,56 @@
+import test_tabs { css, open_tab, wait }
+import ./helpers { look_up, open_egg }
+
+with test_tabs
+
+test "a round can be played from the keyboard without losing the focus" {
+  tab = open_egg(:submersa)
+  tab.press_in("Slice thinly", "enter")
+  expect tab.texts(css(".story")) == ["Held up to the light, the flesh is ivory."]
+  tab.press("tab")
+  tab.press("enter")
+  expect tab.texts(css(".story")) == ["Folded up in the jelly are tiny wavy arms."]
+  tab.press_in("Name it Drowned Bride", "enter")
+  expect tab.is_focused("Skip ahead")
+  tab.press("enter")
+  expect tab.is_focused(css(".verdict h2"))
+  tab.press_in("Find another egg", "enter")
+  expect tab.is_focused(css("#bench"))
+}
+
+test "the page fits a phone, and scrolls back to the garden for the hatching" {
+  set_time_limit(180s)
+  tab = open_egg(:lugens)
+  tab.resize(360, 700)
+  tab.set_frame_rate(4)
+  expect not tab.overflows_horizontally(css("html"))
+  look_up(tab, "Flamingo Mop")
+  tab.click("Commit to this name")
+  wait(1s)
+  expect -1.0 <= tab.bounding_box(css("#garden")).y < 400.0
+  tab.click("Skip ahead")
+  expect not tab.overflows_horizontally(css("html"))
+}
+
+test "a saved egg that breaks the rules gives way to a whole one" {
+  tab = open_tab("/")
+  round = `{"species":"ossea","specimen":{"tests":["stain","thin_slice"]}}`
+  tab.store(:local, "journal", `{"egg_number":7,"collection":[],"round":` + round + "}")
+  tab.reload()
+  expect tab.is_visible("Egg no. 1") and tab.count(css(".egg .living")) == 8
+}
+
+test "the game goes on when the browser can't save" {
+  tab = open_egg(:submersa)
+  tab.set_storage_full(true)
+  tab.click("Slice thinly")
+  tab.click("Slice deeply")
+  expect tab.is_visible("Name it Drowned Bride")
+}
+
+test "random use doesn't break the page" {
+  set_time_limit(300s)
+  tab = open_tab("/")
+  tab.set_frame_rate(4)
+  tab.run_random_steps(30)
+}
