@@ -38,6 +38,9 @@ pub fn Journal.name(edit self, name: Species) {
 pub fn Journal.find_egg(edit self, draws: [Species]) {
   require not draws.is_empty()
 
+  // A damaged egg can't be traded for a whole one until it has been named.
+  claim if old @round.named is none { identical(self, old self) }
+
   if @round.named is none { return }
   @round =
     Round(draws.first_where(species => not @collection.has(species)) else draws[draws.size - 1])

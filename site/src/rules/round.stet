@@ -64,6 +64,10 @@ pub fn Round.ending(self) -> Ending? {
     ending.answer == @species and (ending.outcome == :mistaken) == (@named != @species)
   }
 
+  claim if result?.outcome == some(:identified) {
+    every other in @candidates() { other == @species }
+  }
+
   named = try @named
   outcome: Outcome = if named != @species {
     :mistaken
