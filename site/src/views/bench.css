@@ -53,7 +53,7 @@ li.used { border: 1px dashed #62756d; background: none; color: var(--mist); }
 .excuse { margin-top: auto; font-style: italic; }
 .result { margin-top: auto; font: italic 1.45rem var(--font-heading); animation: appear 0.6s; }
 
-.groups { display: flex; gap: 2px; margin-top: auto; }
+.groups { display: flex; flex-wrap: wrap; gap: 2px; margin-top: auto; }
 .groups span { display: flex; flex-basis: 0; align-items: center; justify-content: center; gap: 1px; padding: 2px; border-radius: 4px; background: #47665a; font-size: 0.72rem; }
 
 @media (max-width: 560px) {

@@ -37,7 +37,7 @@ li { margin: 0; }
 .trait { display: grid; grid-template-columns: 3.1em 1fr; align-items: center; margin: 0 -3px; padding: 0 3px; border-radius: 4px; line-height: 1.45; text-align: start; }
 .trait small { color: var(--faded-ink); font-size: 0.88em; }
 .considered { background: var(--gold); }
-.spoiled { opacity: 0.45; }
+.spoiled { opacity: 0.65; }
 .spoiled small { text-decoration: line-through; }
 
 .ruled-out .picture, .ruled-out .traits { opacity: 0.35; }

@@ -3,4 +3,4 @@
 button { white-space: nowrap; }
 span { display: flex; margin: 0 -4px; padding: 0 4px; border-radius: 4px; }
 .considered { background: var(--gold); }
-.spoiled { opacity: 0.45; }
+.spoiled { opacity: 0.65; text-decoration: line-through; }
