@@ -36,3 +36,9 @@ test "the glow and the tips leave the egg when they're spoiled, but stay in the 
   cut = open_egg(:cometes, clicks: ["Wait three days", "Slice deeply"])
   expect cut.count(css(".egg .bud")) == 0 and cut.texts(css(".result")) == ["wavy", "stars"]
 }
+
+test "pointing at a test marks the living segments that it would take" {
+  tab = open_egg(:cometes, clicks: ["Warm it"])
+  tab.hover("Slice deeply")
+  expect tab.count(css(".egg .at-stake")) == 2 and tab.count(css(".egg .living.at-stake")) == 2
+}

@@ -31,6 +31,7 @@ test "what hatches is the real species, whatever it was named" {
   name_egg(tab, "Bone Chimes")
   expect tab.count(css(".hatchling .flesh[fill='url(#flesh-scarlet)']")) == 16
   expect tab.count(css(".hatchling .tip[d='{shapes.tip_path(:stars)}']")) == 16
+  expect tab.count(css(".hatchling .speckles")) == 0
   expect tab.count(css(".hatchling .halo")) == 1 and tab.count(css(".whiff .is-honey")) == 4
 }
 
@@ -40,4 +41,11 @@ test "a reload during the hatching doesn't take the name back" {
   tab.click("Commit to this name")
   tab.reload()
   expect tab.is_visible("You said Bone Chimes, but it was…")
+}
+
+test "a forked and speckled species hatches with two prongs on each arm, all speckled" {
+  tab = open_egg(:pyrobola)
+  name_egg(tab, "Firework Coral")
+  expect tab.count(css(".hatchling .tip")) == 16 * 2
+  expect tab.count(css(".hatchling .speckles")) == 16 * 3
 }

@@ -30,6 +30,7 @@ test "a wrong name is answered with the right one and its plate" {
   expect tab.texts(css(".outcome, .verdict h2"))
     == ["You said Red Comet, but it was…", "Miser's Purse"]
   expect tab.count(css(".verdict .is-amber")) == 1
+  expect tab.texts(css(".lore")) == ["Makes ten million spores, and parts with none of them."]
 }
 
 test "the next egg is whole, even if its button is double-clicked" {
@@ -48,6 +49,18 @@ test "the verdict sets the player's tests beside a route that identifies the egg
     == ["You kept 5 portions", "Slice deeply → 8", "Slice thinly → 2"]
   expect tab.texts(css(".routes div:last-child :is(dt, .step)")) == [
     "The mycologist kept 3 portions",
+    "Slice thinly → 10",
+    "Wait till dark → 4",
+    "Stain it → 2",
+    "Wait three days → 1",
+  ]
+}
+
+test "the mycologist's route is for the real species, and not for the one that was named" {
+  tab = open_egg(:avari)
+  name_egg(tab, "Drowned Bride")
+  expect tab.texts(css(".step")) == [
+    "No tests",
     "Slice thinly → 10",
     "Wait till dark → 4",
     "Stain it → 2",
