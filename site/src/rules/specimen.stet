@@ -41,23 +41,42 @@ pub type Specimen { pub readonly tests: List<Test> }
       @tests[earlier] != @tests[later] and not spoils(@tests[earlier], @tests[later].reads)
     }
   }
+  // No method takes a test back, even one that's added later.
+  claim every method { @continues(old self) }
 
 pub Specimen is Json
 
-pub fn Specimen.new() -> Specimen { Specimen { tests: [] } }
+// Whether this is the earlier specimen, perhaps after some more tests.
+pub spec fn Specimen.continues(self, earlier: Specimen) -> Bool {
+  earlier.tests.size <= @tests.size and @tests[..earlier.tests.size] == earlier.tests
+}
+
+pub fn Specimen.new() -> Specimen {
+  claim result.tests.is_empty() and result.living_portions() == 8
+
+  Specimen { tests: [] }
+}
 
 pub fn Specimen.living_portions(self) -> Int {
   claim 3 <= result <= 8
+  claim result + @tests.sum(test => test.cost) == 8
 
   portion_count - @tests.sum(test => test.cost)
 }
 
-pub fn Specimen.spare_portions(self) -> Int { @living_portions() - portions_to_hatch }
+pub fn Specimen.spare_portions(self) -> Int {
+  claim result == @living_portions() - 3
+
+  @living_portions() - portions_to_hatch
+}
 
 // For each portion, the test that used it up, or none if it's still alive.
 pub fn Specimen.portions(self) -> List<Test?> {
   claim result.size == 8
   claim result.count(portion => portion is none) == @living_portions()
+
+  // Portions are used up in order, so one that's gone can't trade places with one that's alive.
+  claim every index, portion in result { (portion is none) == (index >= 8 - @living_portions()) }
 
   var portions = List<Test?>()
   for test in @tests { portions.grow_by(test.cost, test) }
@@ -70,7 +89,18 @@ pub fn Specimen.spoiler(self, trait: Trait) -> Test? {
   @tests.first_where(test => spoils(test, trait))
 }
 
-pub fn Specimen.is_spoiled(self, trait: Trait) -> Bool { @tests.any(test => spoils(test, trait)) }
+pub fn Specimen.is_spoiled(self, trait: Trait) -> Bool {
+  // This is README.md's table, read from the side of each trait.
+  claim result == match trait {
+    :color | :glow => @tests.has(:stain)
+    :arms => false
+    :stain => @tests.has(:warm) or @tests.has(:long_wait)
+    :scent => @tests.has(:thin_slice) or @tests.has(:deep_slice)
+    :tips => @tests.has(:deep_slice)
+  }
+
+  @tests.any(test => spoils(test, trait))
+}
 
 fn Specimen.was_read(self, trait: Trait) -> Bool { @tests.any(test => test.reads == trait) }
 
@@ -112,4 +142,14 @@ pub fn Specimen.undergo(edit self, test: Test) {
 
   if @refusal(test) is some(refusal) { fail refusal }
   @tests.push(test)
+}
+
+// However many tests come between, no portion comes back and no trait can be read again.
+pub proof fn damage_is_for_good(earlier: Specimen, later: Specimen) {
+  require later.continues(earlier)
+
+  claim later.living_portions() <= earlier.living_portions()
+  claim every test: Test {
+    if earlier.is_spoiled(test.reads) { later.refusal(test) is not none }
+  }
 }
