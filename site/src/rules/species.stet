@@ -62,6 +62,12 @@ pub fn Species.latin_name(self) -> Text { "{genus(@arms)} {@name}" }
 // What anyone would find who looked at this trait of an unspoiled specimen.
 pub fn Species.reading(self, trait: Trait) -> Reading {
   claim result.trait() == trait
+  claim result == :color(@color)
+    or result == :arms(@arms)
+    or result == :stain(@stain)
+    or result == :scent(@scent)
+    or result == :glow(@glow)
+    or result == :tips(@tips)
 
   match trait {
     :color => :color(@color)
