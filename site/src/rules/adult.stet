@@ -24,6 +24,12 @@ pub fn hatch(species: Species, specimen: Specimen) -> Adult {
   claim (result.glow is none) == specimen.is_spoiled(:glow)
   claim (result.tips is none) == specimen.is_spoiled(:tips)
 
+  // What it does show is the species' own, and so is the color that the dye turns it.
+  claim result.paint == :natural(species.color) or result.paint == :dyed(species.stain)
+  claim result.scent is none or result.scent == species.scent
+  claim result.glow is none or result.glow == species.glow
+  claim result.tips is none or result.tips == species.tips
+
   Adult {
     paint: if specimen.tests.has(:stain) { :dyed(species.stain) } else { :natural(species.color) },
     scent: if specimen.is_spoiled(:scent) { none } else { species.scent },
