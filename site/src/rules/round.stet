@@ -7,25 +7,66 @@ import ./specimen { Specimen, Test }
 import ./traits { Reading, Trait }
 
 pub type Round { species: Species, pub readonly specimen: Specimen, pub readonly named: Species? }
+  // No method swaps the egg, mends it or takes back a name, even one that's added later.
+  claim every method { @continues(old self) }
 
 pub Round is Json
 
 pub data AlreadyNamed {}
 
-pub fn Round.new(species: Species) -> Round { Round { species, specimen: Specimen(), named: none } }
+// The species, for other files' claims. No code can call a spec function, so it stays hidden.
+pub spec fn Round.secret(self) -> Species { @species }
+
+// Whether this is the same egg as the earlier one, with all of its damage and any name that it had.
+pub spec fn Round.continues(self, earlier: Round) -> Bool {
+  @species == earlier.species
+    and @specimen.continues(earlier.specimen)
+    and (earlier.named is none or self == earlier)
+}
+
+pub fn Round.new(species: Species) -> Round {
+  claim result.species == species and result.specimen.tests.is_empty() and result.named is none
+
+  Round { species, specimen: Specimen(), named: none }
+}
 
 // What each test showed, in the order that they were run.
 pub fn Round.notes(self) -> List<Reading> {
+  claim result.size == @specimen.tests.size
+  claim every index, test in @specimen.tests { result[index] == @species.reading(test.reads) }
+
   @specimen.tests.map(test => @species.reading(test.reads))
 }
 
 pub fn Round.note_on(self, trait: Trait) -> Reading? {
+  claim (result is none) == every test in @specimen.tests { test.reads != trait }
+  claim result is none or result == @species.reading(trait)
+
   @notes().first_where(note => note.trait() == trait)
+}
+
+// Whether an egg of this other species would have given the same result in each test so far.
+pub spec fn Round.could_be(self, other: Species) -> Bool {
+  every test in @specimen.tests { other.reading(test.reads) == @species.reading(test.reads) }
+}
+
+// Whether the tests so far tell this egg from every other species.
+pub spec fn Round.is_beyond_doubt(self) -> Bool {
+  every other: Species { other == @species or not @could_be(other) }
 }
 
 pub fn Round.candidates(self) -> List<Species> {
   // The guide never crosses off the right answer.
   claim result.has(@species)
+
+  // It leaves just those that the tests so far can't tell from the right one, each of them once.
+  claim every other: Species { result.has(other) == @could_be(other) }
+  claim result.all_distinct(species => species)
+  claim (result.size == 1) == @is_beyond_doubt() by {
+    if result.size > 1 {
+      prove result[0] != result[1] and @could_be(result[0]) and @could_be(result[1])
+    }
+  }
 
   guide.candidates(@notes())
 }
@@ -33,6 +74,7 @@ pub fn Round.candidates(self) -> List<Species> {
 pub fn Round.run(edit self, test: Test) {
   claim succeeds == (old @named is none and old @specimen.refusal(test) is none)
   claim @species == old @species and @named == old @named
+  claim @specimen.tests == if succeeds { old @specimen.tests + [test] } else { old @specimen.tests }
   claim @notes()
     == if succeeds { old @notes() + [@species.reading(test.reads)] } else { old @notes() }
 
@@ -46,6 +88,7 @@ pub fn Round.run(edit self, test: Test) {
 }
 
 pub fn Round.name(edit self, name: Species) {
+  claim succeeds == (old @named is none)
   claim @named == (old @named else name)
   claim @species == old @species and @specimen == old @specimen
 
@@ -61,12 +104,16 @@ pub data Ending { answer: Species, named: Species, outcome: Outcome }
 pub fn Round.ending(self) -> Ending? {
   claim (result is none) == (@named is none)
   claim if result is some(ending) {
-    ending.answer == @species and (ending.outcome == :mistaken) == (@named != @species)
+    ending.answer == @species
+      and ending.named == @named
+      and (ending.outcome == :mistaken) == (@named != @species)
   }
 
   claim if result?.outcome == some(:identified) {
     every other in @candidates() { other == @species }
   }
+
+  claim (result?.outcome == some(:identified)) == (@named == @species and @is_beyond_doubt())
 
   named = try @named
   outcome: Outcome = if named != @species {
