@@ -9,15 +9,49 @@ pub type Journal {
   pub readonly egg_number: Int,
   pub readonly collection: Set<Species>,
 }
+  // These hold for every move, even one that's added later.
+  claim every method {
+    @keeps_the_egg(old self) and @keeps_an_honest_collection(old self)
+  }
 
 pub Journal is Json
 
+// The egg keeps its species, its damage and its name, until a named one gives way to a whole one.
+pub spec fn Journal.keeps_the_egg(self, earlier: Journal) -> Bool {
+  if @egg_number == earlier.egg_number {
+    @round.continues(earlier.round)
+  } else {
+    earlier.round.named is not none and @round.named is none and @round.specimen.tests.is_empty()
+  }
+}
+
+// Nothing leaves the collection, and only a right name that's beyond doubt gets in.
+pub spec fn Journal.keeps_an_honest_collection(self, earlier: Journal) -> Bool {
+  (every species in earlier.collection { @collection.has(species) })
+    and every species in @collection {
+      earlier.collection.has(species)
+        or (species == @round.secret() and @round.named == species and @round.is_beyond_doubt())
+    }
+}
+
 pub fn Journal.new(first: Species) -> Journal {
+  claim result.round == Round(first) and result.egg_number == 1 and result.collection.is_empty()
+
   Journal { round: Round(first), egg_number: 1, collection: Set() }
 }
 
 // A second tab may have got there first, so each of these moves does nothing if it's too late.
 pub fn Journal.run(edit self, test: Test) {
+  // A test that's allowed is run, and one that's refused changes nothing at all.
+  claim if old @round.named is none and old @round.specimen.refusal(test) is none {
+    @round.specimen.tests == old @round.specimen.tests + [test] and @round.named is none
+  } else {
+    identical(self, old self)
+  }
+
+  claim @egg_number == old @egg_number and identical(@collection, old @collection)
+  claim never panics
+
   @round.run(test) catch _ {}
 }
 
@@ -28,6 +62,15 @@ pub fn Journal.name(edit self, name: Species) {
     (old @collection).has(species)
       or (species == name and @round.ending()?.outcome == some(:identified))
   }
+
+  // The first name is taken, and is collected if it was earned. A second changes nothing at all.
+  claim if old @round.named is none { @round.named == name } else { identical(self, old self) }
+  claim if old @round.named is none and name == @round.secret() and @round.is_beyond_doubt() {
+    @collection.has(name)
+  }
+
+  claim @egg_number == old @egg_number and @round.specimen == old @round.specimen
+  claim never panics
 
   @round.name(name) catch _ { return }
   if @round.ending()?.outcome == some(:identified) { @collection.add(name) }
@@ -40,6 +83,16 @@ pub fn Journal.find_egg(edit self, draws: [Species]) {
 
   // A damaged egg can't be traded for a whole one until it has been named.
   claim if old @round.named is none { identical(self, old self) }
+
+  // A named egg always gives way to a whole one, which is new to the collection if any draw was.
+  claim if old @round.named is not none {
+    @egg_number == old @egg_number + 1
+      and @round == Round(@round.secret())
+      and draws.has(@round.secret())
+      and @collection.has(@round.secret()) == every species in draws { @collection.has(species) }
+  }
+
+  claim identical(@collection, old @collection)
 
   if @round.named is none { return }
   @round =
