@@ -9,6 +9,9 @@ import ./views/species_page { SpeciesPage }
 import ./views/verdict { Verdict }
 import ./words
 
+// No handler, action or task can save anything, except by making one of the journal's moves.
+claim never uses Storage.set except [game.make_move]
+
 view Page() {
   <div class="page light">
     <Pigments/>

@@ -1,7 +1,7 @@
 // The page's state. The journal is saved after every move, so a reload doesn't mend the egg.
 import storage
 import ./hatching
-import ./rules/journal { Journal }
+import ./rules/journal { Journal, Move }
 import ./rules/species { Species }
 import ./rules/specimen { Test, portion_count }
 
@@ -42,19 +42,25 @@ fn random_species() -> Species { Species.all[Random.below(Species.all.size)] }
 
 pub fn consider(test: Test?) { @pointed_at = test }
 
-pub fn run(test: Test) { @saved.change(journal => journal.run(test)) }
+// This is the only function that may save (app.stet), so keep it to the one line.
+fn make_move(move: Move) {
+  claim Journal.play(_, move) called
+
+  @saved.change(journal => journal.play(move))
+}
+
+pub fn run(test: Test) { make_move(:run(test)) }
 
 pub fn look_up(species: Species?) { @looked_up = species }
 
 pub fn commit_to(name: Species) {
   @looked_up = none
-  @saved.change(journal => journal.name(name))
+  make_move(:name(name))
   hatching.play()
 }
 
 pub fn find_egg() {
-  draws = List.filled_by(draws_per_egg, _ => random_species())
-  @saved.change(journal => journal.find_egg(draws))
+  make_move(:find_egg(List.filled_by(draws_per_egg, _ => random_species())))
   @pointed_at = none
   Window.focus("bench")
 }

@@ -40,6 +40,22 @@ pub fn Journal.new(first: Species) -> Journal {
   Journal { round: Round(first), egg_number: 1, collection: Set() }
 }
 
+pub type Move = run(Test) | name(Species) | find_egg(draws: List<Species>)
+
+pub fn Journal.play(edit self, move: Move) {
+  claim match move {
+    :run(test) => Journal.run(_, test) called
+    :name(name) => Journal.name(_, name) called
+    :find_egg(draws) => Journal.find_egg(_, draws) called
+  }
+
+  match move {
+    :run(test) => @run(test)
+    :name(name) => @name(name)
+    :find_egg(draws) => @find_egg(draws)
+  }
+}
+
 // A second tab may have got there first, so each of these moves does nothing if it's too late.
 pub fn Journal.run(edit self, test: Test) {
   // A test that's allowed is run, and one that's refused changes nothing at all.

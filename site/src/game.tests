@@ -1,0 +1,43 @@
+import json
+import test_tabs { BrowserTab, css }
+import ./helpers { name_egg, open_egg }
+
+with test_tabs
+
+fn saved_journal(tab: BrowserTab) -> Journal {
+  json.decode<Journal>(tab.stored(:local, "journal") else panic("nothing is saved"))
+}
+
+// Another tab makes these moves, so quickly that this one hasn't heard of them.
+fn move_unheard(tab: BrowserTab, moves: [Move]) -> Journal {
+  var journal = saved_journal(tab)
+  for move in moves { journal.play(move) }
+  tab.store(:local, "journal", json.encode(journal), is_heard: false)
+  journal
+}
+
+test "a tab that's behind can't read a trait that another has spoiled" {
+  tab = open_egg(:ossea)
+  stained = move_unheard(tab, [:run(:stain)])
+  tab.click("Slice thinly")
+  expect saved_journal(tab) == stained
+  expect tab.texts(css(".result")) == ["green"]
+}
+
+test "a tab that's behind can't put a wrong name right" {
+  tab = open_egg(:submersa, clicks: ["Slice thinly", "Slice deeply"])
+  misnamed = move_unheard(tab, [:name(:ossea)])
+  tab.click("Name it Drowned Bride")
+  tab.click("Skip ahead")
+  expect saved_journal(tab) == misnamed
+  expect tab.is_visible("You said Bone Chimes, but it was…") and tab.is_visible("Collected: 0")
+}
+
+test "a tab that's behind can't throw away the next egg" {
+  tab = open_egg(:ossea)
+  name_egg(tab, "Bone Chimes")
+  next = move_unheard(tab, [:find_egg([:avari]), :run(:warm)])
+  tab.click("Find another egg")
+  expect saved_journal(tab) == next
+  expect tab.texts(css(".result")) == ["carrion"]
+}
