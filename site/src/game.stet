@@ -42,11 +42,12 @@ fn random_species() -> Species { Species.all[Random.below(Species.all.size)] }
 
 pub fn consider(test: Test?) { @pointed_at = test }
 
-// This is the only function that may save (app.stet), so keep it to the one line.
+// This is the only function that may save (app.stet), so it should do nothing else.
 fn make_move(move: Move) {
   claim Journal.play(_, move) called
 
-  @saved.change(journal => journal.play(move))
+  shown_egg = @egg_number
+  @saved.change(journal => journal.play(move, shown_egg))
 }
 
 pub fn run(test: Test) { make_move(:run(test)) }

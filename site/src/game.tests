@@ -11,7 +11,7 @@ fn saved_journal(tab: BrowserTab) -> Journal {
 // Another tab makes these moves, so quickly that this one hasn't heard of them.
 fn move_unheard(tab: BrowserTab, moves: [Move]) -> Journal {
   var journal = saved_journal(tab)
-  for move in moves { journal.play(move) }
+  for move in moves { journal.play(move, journal.egg_number) }
   tab.store(:local, "journal", json.encode(journal), is_heard: false)
   journal
 }
@@ -40,4 +40,12 @@ test "a tab that's behind can't throw away the next egg" {
   tab.click("Find another egg")
   expect saved_journal(tab) == next
   expect tab.texts(css(".result")) == ["carrion"]
+}
+
+test "a tab that's a whole egg behind doesn't name or test the new one, but catches up" {
+  tab = open_egg(:submersa, clicks: ["Slice thinly", "Slice deeply"])
+  next = move_unheard(tab, [:name(:submersa), :find_egg([:avari])])
+  tab.click(each("Name it Drowned Bride", "Stain it"))
+  expect saved_journal(tab) == next
+  expect tab.is_visible("Egg no. 2") and tab.count(css(".egg .living")) == 8
 }

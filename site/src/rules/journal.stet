@@ -42,13 +42,18 @@ pub fn Journal.new(first: Species) -> Journal {
 
 pub type Move = run(Test) | name(Species) | find_egg(draws: List<Species>)
 
-pub fn Journal.play(edit self, move: Move) {
-  claim match move {
-    :run(test) => Journal.run(_, test) called
-    :name(name) => Journal.name(_, name) called
-    :find_egg(draws) => Journal.find_egg(_, draws) called
+// A tab that's behind may still show an earlier egg, so a move says which egg it was meant for.
+pub fn Journal.play(edit self, move: Move, egg_number: Int) {
+  claim if egg_number != old @egg_number { identical(self, old self) }
+  claim if egg_number == old @egg_number {
+    match move {
+      :run(test) => Journal.run(_, test) called
+      :name(name) => Journal.name(_, name) called
+      :find_egg(draws) => Journal.find_egg(_, draws) called
+    }
   }
 
+  if egg_number != @egg_number { return }
   match move {
     :run(test) => @run(test)
     :name(name) => @name(name)
