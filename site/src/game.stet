@@ -13,9 +13,12 @@ live saved = storage.slot("journal", Journal(@first_egg))
 
 pub live egg_number = @saved.value.egg_number
 pub live collection = @saved.value.collection
-pub live round = @saved.value.round
+pub live round = @saved.value.round.disguised()
 pub live notes = @round.notes()
 pub live candidates = @round.candidates()
+
+// Until the egg is named, other files get only a stand-in for its species.
+tested claim @round == @round.disguised()
 
 // The species whose page of the guide is open.
 pub var looked_up: Species? = none

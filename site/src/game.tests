@@ -1,5 +1,5 @@
 import json
-import test_tabs { BrowserTab, css }
+import test_tabs { BrowserTab, css, wait }
 import ./helpers { name_egg, open_egg }
 
 with test_tabs
@@ -48,4 +48,41 @@ test "a tab that's a whole egg behind doesn't name or test the new one, but catc
   tab.click(each("Name it Drowned Bride", "Stain it"))
   expect saved_journal(tab) == next
   expect tab.is_visible("Egg no. 2") and tab.count(css(".egg .living")) == 8
+}
+
+// Between them, these run each test.
+const routes: List<List<Test>> = [
+  [],
+  [:deep_slice],
+  [:thin_slice, :stain],
+  [:warm, :short_wait],
+  [:long_wait],
+]
+
+fn journal_after(species: Species, tests: [Test]) -> Journal {
+  var journal = Journal(species)
+  for test in tests { journal.run(test) }
+  journal
+}
+
+// All the text and controls, and enough of the garden to tell one picture of an egg from another.
+fn appearance(tab: BrowserTab) -> (Text, Text?, Int) {
+  (tab.screen(), tab.attribute(css(".egg"), "class"), tab.count(css(".garden *")))
+}
+
+// round.stet proves this of the round that the page is given. Here it's tried on the page itself.
+test "until they're named, eggs with the same notes give the same page" {
+  set_time_limit(120s)
+  tests = routes[each(0..routes.size)]
+  original = journal_after(:lugens, tests)
+  lookalikes = original.round.candidates()
+  expect lookalikes.size > 1
+
+  tab = open_egg(:lugens, clicks: tests.map(test => test.label) + ["Ask a mycologist"])
+  wait(2s)
+  expected = appearance(tab)
+  for species in lookalikes {
+    tab.store(:local, "journal", json.encode(journal_after(species, tests)))
+    expect appearance(tab) == expected
+  }
 }

@@ -71,6 +71,23 @@ pub fn Round.candidates(self) -> List<Species> {
   guide.candidates(@notes())
 }
 
+// The round to hand to the page. Until the egg is named, the first species that fits the notes
+// stands in for the real one, so nothing that's done with the result can give the answer away.
+pub fn Round.disguised(self) -> Round {
+  claim result.specimen == @specimen and result.named == @named and result.notes() == @notes()
+  claim if @named is not none { result == self }
+
+  if @named is not none { return copy self }
+  Round { ..self, species: @candidates()[0] }
+}
+
+// Until they're named, two eggs with the same notes are the same to the page.
+pub proof fn only_the_notes_show(one: Round, other: Round) {
+  require one.named is none and other.named is none and one.notes() == other.notes()
+
+  claim one.disguised() == other.disguised()
+}
+
 pub fn Round.run(edit self, test: Test) {
   claim succeeds == (old @named is none and old @specimen.refusal(test) is none)
   claim @species == old @species and @named == old @named

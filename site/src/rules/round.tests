@@ -21,3 +21,9 @@ test "once it's named, an egg can't be tested or renamed" {
   expect round.run(:warm) fails AlreadyNamed {}
   expect round.name(:ossea) fails AlreadyNamed {}
 }
+
+test "the page is given a stand-in for the species, until the egg is named" {
+  both: List<Test> = [:thin_slice, :stain]
+  expect round_after(:lugens, both).disguised() == round_after(:ossea, both)
+  expect round_after(:lugens, both, named: :ossea).disguised().ending()?.answer == some(:lugens)
+}
