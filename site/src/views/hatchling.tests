@@ -49,3 +49,36 @@ test "a forked and speckled species hatches with two prongs on each arm, all spe
   expect tab.count(css(".hatchling .tip")) == 16 * 2
   expect tab.count(css(".hatchling .speckles")) == 16 * 3
 }
+
+test "with reduced motion, the fungus is fully grown as soon as it's named" {
+  set_time_limit(120s)
+  tab = open_egg(:cometes, clicks: ["Warm it"])
+  tab.set_reduced_motion(true)
+  look_up(tab, "Red Comet")
+  tab.click("Commit to this name")
+  expect tab.count(css(".trembling, .suspense")) == 0 and tab.is_focused(css(".verdict h2"))
+  expect tab.texts(css(".outcome, .verdict h2"))
+    == ["A lucky guess, from 14 that fit.", "Red Comet"]
+  expect tab.count(css(".hatchling .arm")) == 14 and tab.count(css(".whiff")) == 4
+
+  // After a reload a named egg is always fully grown, which gives a shape to compare with.
+  arm = css(".hatchling .outer[data-portion='7'] .flesh")
+  at_once = tab.attribute(arm, "d")
+  tab.reload()
+  expect tab.attribute(arm, "d") == at_once
+}
+
+test "the hatching waits while its tab is hidden" {
+  tab = open_egg(:cometes)
+  tab.set_frame_rate(4)
+  look_up(tab, "Red Comet")
+  tab.click("Commit to this name")
+  wait(1s)
+  tab.hide()
+  wait(1m)
+  tab.show()
+  wait(1s)
+  expect tab.is_visible("Skip ahead")
+  wait(6s)
+  expect tab.is_visible("A lucky guess, from 40 that fit.")
+}
