@@ -29,3 +29,50 @@ fn most_identified_after(tests: List<Test>) -> Int {
   next.map(test => most_identified_after(tests + [test])).max()
     else Species.all.count(species => round_after(species, tests).candidates().size == 1)
 }
+
+test "in every position that can be reached, the key's advice is as good as any" {
+  set_time_limit(120s)
+  check_positions_from([], Species.all)
+}
+
+// `among` is what's left after these tests, for one set of results.
+fn check_positions_from(tests: List<Test>, among: [Species]) {
+  specimen = specimen_after(tests)
+  best = best_play(specimen, among)
+  is_dead_end = specimen.possible_tests().all(test => results_of(test, among).size == 1)
+  advice = advice_for(round_after(among[0], tests))
+  expect (advice is none) == is_dead_end
+  if advice is some(given) {
+    achieved = best_play_by(given.test, specimen, among)
+    expect given.outlook.in_doubt == best.in_doubt and achieved.in_doubt == best.in_doubt
+    if best.in_doubt == 0 { expect given.outlook == best and achieved == best }
+  }
+
+  for test in specimen.possible_tests() {
+    for left in results_of(test, among) { check_positions_from(tests + [test], left) }
+  }
+}
+
+// A slow model of the key, which also tries stopping early, and tests that tell nothing apart.
+fn best_play(specimen: Specimen, among: [Species]) -> Outlook {
+  var best = Outlook { in_doubt: if among.size > 1 { among.size } else { 0 }, portions_used: 0 }
+  for test in specimen.possible_tests() {
+    tried = best_play_by(test, specimen, among)
+    if (tried.in_doubt, tried.portions_used) < (best.in_doubt, best.portions_used) { best = tried }
+  }
+
+  best
+}
+
+fn best_play_by(test: Test, specimen: Specimen, among: [Species]) -> Outlook {
+  after = specimen_after(specimen.tests + [test])
+  rests = results_of(test, among).map(left => best_play(after, left))
+  Outlook {
+    in_doubt: rests.sum(rest => rest.in_doubt),
+    portions_used: test.cost * among.size + rests.sum(rest => rest.portions_used),
+  }
+}
+
+fn results_of(test: Test, among: [Species]) -> List<List<Species>> {
+  among.group_by(species => species.reading(test.reads)).values()
+}
