@@ -86,3 +86,23 @@ test "until they're named, eggs with the same notes give the same page" {
     expect appearance(tab) == expected
   }
 }
+
+test "eggs are dealt at random, and mostly from the species that aren't collected" {
+  set_time_limit(120s)
+  collected = Species.all.filter(species => Int(species) % 2 == 0)
+  egg = `{"species":"ossea","specimen":{"tests":[]},"named":"ossea"}`
+  named = `{"egg_number":1,"collection":` + json.encode(collected) + `,"round":` + egg + "}"
+
+  tab = open_egg(:ossea)
+  var dealt = List<Species>()
+  for _ in 0..24 {
+    tab.store(:local, "journal", named)
+    tab.click("Find another egg")
+    round_dealt = saved_journal(tab).round
+    dealt += Species.all.filter(species => round_dealt == Journal(species).round)
+  }
+
+  // With no preference, about twelve would be new.
+  expect dealt.size == 24 and dealt.count(species => not collected.has(species)) >= 19
+  expect Set.of(dealt).size >= 10
+}
