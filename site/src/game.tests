@@ -106,3 +106,7 @@ test "eggs are dealt at random, and mostly from the species that aren't collecte
   expect dealt.size == 24 and dealt.count(species => not collected.has(species)) >= 19
   expect Set.of(dealt).size >= 10
 }
+
+test "any of the forty can be drawn, so the collection can be finished" {
+  expect Set.of(List.filled_by(2000, _ => random_species())).size == 40
+}
