@@ -53,6 +53,14 @@ pub fn Journal.play(edit self, move: Move, egg_number: Int) {
     }
   }
 
+  // It makes no other move besides, even if this one is refused.
+  claim identical(self, old self) or match move {
+    :run(test) =>
+      @round.specimen.tests == old @round.specimen.tests + [test] and @round.named is none
+    :name(name) => @round.named == name and @round.specimen == old @round.specimen
+    :find_egg(_) => @egg_number == old @egg_number + 1
+  }
+
   if egg_number != @egg_number { return }
   match move {
     :run(test) => @run(test)
