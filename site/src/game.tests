@@ -50,6 +50,23 @@ test "a tab that's a whole egg behind doesn't name or test the new one, but catc
   expect tab.is_visible("Egg no. 2") and tab.count(css(".egg .living")) == 8
 }
 
+test "a tab that's behind can't name a species that the guide has crossed off since" {
+  tab = open_egg(:submersa)
+  solved = move_unheard(tab, [:run(:thin_slice), :run(:deep_slice)])
+  helpers.look_up(tab, "Red Comet")
+  tab.click("Commit to this name")
+  expect saved_journal(tab) == solved
+  expect tab.is_visible("Name it Drowned Bride")
+}
+
+test "a tab that missed a fresh start doesn't name the new game's first egg" {
+  tab = open_egg(:submersa, clicks: ["Slice thinly", "Slice deeply"])
+  tab.store(:local, "journal", json.encode(Journal(:avari)), is_heard: false)
+  tab.click("Name it Drowned Bride")
+  expect saved_journal(tab) == Journal(:avari)
+  expect tab.count(css(".egg .living")) == 8
+}
+
 // Between them, these run each test.
 const routes: List<List<Test>> = [
   [],
