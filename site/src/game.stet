@@ -47,10 +47,10 @@ pub fn consider(test: Test?) { @pointed_at = test }
 
 // This is the only function that may save (app.stet), so it should do nothing else.
 fn make_move(move: Move) {
-  claim Journal.play(_, move) called
+  claim Journal.play(_, move, old @saved.value) called
 
-  shown_egg = @egg_number
-  @saved.change(journal => journal.play(move, shown_egg))
+  shown = copy @saved.value
+  @saved.change(journal => journal.play(move, shown))
 }
 
 pub fn run(test: Test) { make_move(:run(test)) }

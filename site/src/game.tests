@@ -11,7 +11,7 @@ fn saved_journal(tab: BrowserTab) -> Journal {
 // Another tab makes these moves, so quickly that this one hasn't heard of them.
 fn move_unheard(tab: BrowserTab, moves: [Move]) -> Journal {
   var journal = saved_journal(tab)
-  for move in moves { journal.play(move, journal.egg_number) }
+  for move in moves { journal.play(move, copy journal) }
   tab.store(:local, "journal", json.encode(journal), is_heard: false)
   journal
 }

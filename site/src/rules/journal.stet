@@ -42,10 +42,11 @@ pub fn Journal.new(first: Species) -> Journal {
 
 pub type Move = run(Test) | name(Species) | find_egg(draws: List<Species>)
 
-// A tab that's behind may still show an earlier egg, so a move says which egg it was meant for.
-pub fn Journal.play(edit self, move: Move, egg_number: Int) {
-  claim if egg_number != old @egg_number { identical(self, old self) }
-  claim if egg_number == old @egg_number {
+// A tab that's behind may show another egg, or less of the evidence. No move can be taken back, so
+// one counts only if the game is still just as it was shown to the player who chose it.
+pub fn Journal.play(edit self, move: Move, shown: Journal) {
+  claim if old self != shown { identical(self, old self) }
+  claim if old self == shown {
     match move {
       :run(test) => Journal.run(_, test) called
       :name(name) => Journal.name(_, name) called
@@ -61,7 +62,7 @@ pub fn Journal.play(edit self, move: Move, egg_number: Int) {
     :find_egg(_) => @egg_number == old @egg_number + 1
   }
 
-  if egg_number != @egg_number { return }
+  if shown.egg_number != @egg_number { return }
   match move {
     :run(test) => @run(test)
     :name(name) => @name(name)
