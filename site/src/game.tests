@@ -67,6 +67,15 @@ test "a tab that missed a fresh start doesn't name the new game's first egg" {
   expect tab.count(css(".egg .living")) == 8
 }
 
+test "a tab that's behind spends nothing on its first press, and plays on once it has caught up" {
+  tab = open_egg(:ossea)
+  warmed = move_unheard(tab, [:run(:warm)])
+  tab.click("Slice deeply")
+  expect saved_journal(tab) == warmed
+  tab.click("Slice deeply")
+  expect tab.texts(css(".result")) == ["forked", "carrion"]
+}
+
 // Between them, these run each test.
 const routes: List<List<Test>> = [
   [],

@@ -62,7 +62,7 @@ pub fn Journal.play(edit self, move: Move, shown: Journal) {
     :find_egg(_) => @egg_number == old @egg_number + 1
   }
 
-  if shown.egg_number != @egg_number { return }
+  if self != shown { return }
   match move {
     :run(test) => @run(test)
     :name(name) => @name(name)
@@ -70,7 +70,7 @@ pub fn Journal.play(edit self, move: Move, shown: Journal) {
   }
 }
 
-// A second tab may have got there first, so each of these moves does nothing if it's too late.
+// Each of these moves does nothing if the rules don't allow it.
 pub fn Journal.run(edit self, test: Test) {
   // A test that's allowed is run, and one that's refused changes nothing at all.
   claim if old @round.named is none and old @round.specimen.refusal(test) is none {
