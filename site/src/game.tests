@@ -1,5 +1,5 @@
 import json
-import test_tabs { BrowserTab, css, wait }
+import test_tabs { BrowserTab, css, open_tab, wait }
 import ./helpers { name_egg, open_egg }
 
 with test_tabs
@@ -74,6 +74,21 @@ test "a tab that's behind spends nothing on its first press, and plays on once i
   expect saved_journal(tab) == warmed
   tab.click("Slice deeply")
   expect tab.texts(css(".result")) == ["forked", "carrion"]
+}
+
+test "clearing the browser's data doesn't bring the first egg back with its color readable" {
+  tab = open_tab("/")
+  tab.click("Stain it")
+  dyed = species_of(saved_journal(tab))
+  tab.store(:local, "journal", none)
+  tab.click("Slice thinly")
+  expect species_of(saved_journal(tab)) != dyed
+}
+
+fn species_of(journal: Journal) -> Species {
+  tests = journal.round.specimen.tests
+  Species.all.first_where(species => journal_after(species, tests).round == journal.round)
+    else panic("the egg is unnamed")
 }
 
 // Between them, these run each test.
