@@ -85,6 +85,28 @@ test "clearing the browser's data doesn't bring the first egg back with its colo
   expect species_of(saved_journal(tab)) != dyed
 }
 
+test "however the saved game is lost, the egg that takes its place is dealt afresh" {
+  set_time_limit(120s)
+  impossible = `{"species":"ossea","specimen":{"tests":["stain","thin_slice"]}}`
+  remains: Text? = each(none, "\{", `{"egg_number":1,"collection":[],"round":` + impossible + "}")
+  is_heard = each(true, false)
+
+  tab = open_tab("/")
+  var dealt = Set<Species>()
+  for _ in 0..5 {
+    tab.click("Stain it")
+    dealt.add(species_of(saved_journal(tab)))
+    tab.store(:local, "journal", remains, is_heard: is_heard)
+
+    // A tab that's behind only catches up on its first press.
+    if not is_heard { tab.click("Warm it") }
+    expect tab.count(css(".egg .living")) == 8
+  }
+
+  // A fair deal may repeat a species now and then.
+  expect dealt.size >= 4
+}
+
 fn species_of(journal: Journal) -> Species {
   tests = journal.round.specimen.tests
   Species.all.first_where(species => journal_after(species, tests).round == journal.round)
