@@ -8,8 +8,9 @@ import ./rules/specimen { Test, portion_count }
 // More draws make a species that isn't collected yet more likely to be dealt.
 const draws_per_egg = 4
 
-var first_egg = random_species()
-live saved = storage.slot("journal", Journal(@first_egg))
+// A game begins with this egg whenever nothing is saved, as at first or once the save is cleared.
+var spare_egg = random_species()
+live saved = storage.slot("journal", Journal(@spare_egg))
 
 pub live egg_number = @saved.value.egg_number
 pub live collection = @saved.value.collection
@@ -45,12 +46,15 @@ fn random_species() -> Species { Species.all[Random.below(Species.all.size)] }
 
 pub fn consider(test: Test?) { @pointed_at = test }
 
-// This is the only function that may save (app.stet), so it should do nothing else.
+// This is the only function that may save (app.stet), so it should save nothing else.
 fn make_move(move: Move) {
   claim Journal.play(_, move, old @saved.value) called
 
   shown = copy @saved.value
   @saved.change(journal => journal.play(move, shown))
+
+  // That move may have been made on the spare egg, which mustn't come back whole.
+  @spare_egg = random_species()
 }
 
 pub fn run(test: Test) { make_move(:run(test)) }

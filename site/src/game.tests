@@ -85,10 +85,8 @@ test "clearing the browser's data doesn't bring the first egg back with its colo
   expect species_of(saved_journal(tab)) != dyed
 }
 
-test "however the saved game is lost, the egg that takes its place is dealt afresh" {
+test "each time that the saved game is cleared, the egg that takes its place is dealt afresh" {
   set_time_limit(120s)
-  impossible = `{"species":"ossea","specimen":{"tests":["stain","thin_slice"]}}`
-  remains: Text? = each(none, "\{", `{"egg_number":1,"collection":[],"round":` + impossible + "}")
   is_heard = each(true, false)
 
   tab = open_tab("/")
@@ -96,7 +94,7 @@ test "however the saved game is lost, the egg that takes its place is dealt afre
   for _ in 0..5 {
     tab.click("Stain it")
     dealt.add(species_of(saved_journal(tab)))
-    tab.store(:local, "journal", remains, is_heard: is_heard)
+    tab.store(:local, "journal", none, is_heard: is_heard)
 
     // A tab that's behind only catches up on its first press.
     if not is_heard { tab.click("Warm it") }
@@ -105,6 +103,33 @@ test "however the saved game is lost, the egg that takes its place is dealt afre
 
   // A fair deal may repeat a species now and then.
   expect dealt.size >= 4
+}
+
+test "if the saved game is damaged while the page is open, the page goes on with the egg it has" {
+  impossible = `{"species":"ossea","specimen":{"tests":["stain","thin_slice"]}}`
+  remains: Text = each("\{", `{"egg_number":1,"collection":[],"round":` + impossible + "}")
+
+  tab = open_tab("/")
+  tab.click("Stain it")
+  dyed = species_of(saved_journal(tab))
+  tab.store(:local, "journal", remains, is_heard: each(true, false))
+  tab.click("Warm it")
+  expect saved_journal(tab) == journal_after(dyed, [:stain, :warm])
+}
+
+test "the first egg keeps its species and its damage even if nothing can be saved" {
+  tab = open_tab("/")
+  tab.set_storage_full(true)
+  tab.click("Wait till dark")
+  tab.click("Slice thinly")
+  results = tab.texts(css(".result"))
+  expect results.size == 2 and tab.stored(:local, "journal") is none
+
+  tab.set_storage_full(false)
+  tab.click("Stain it")
+  round_saved = saved_journal(tab).round
+  expect round_saved.specimen.tests == [:short_wait, :thin_slice, :stain]
+  expect round_saved.notes()[..2].reversed().map(note => "{note.word()}") == results
 }
 
 fn species_of(journal: Journal) -> Species {
