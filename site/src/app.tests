@@ -32,6 +32,17 @@ test "the page fits a phone, and scrolls back to the garden for the hatching" {
   expect not tab.overflows_horizontally(css("html"))
 }
 
+test "on a phone that's held sideways, the grown fungus is in view" {
+  set_time_limit(180s)
+  tab = open_egg(:submersa, clicks: ["Slice thinly", "Slice deeply"])
+  tab.resize(740, 360)
+  tab.set_frame_rate(4)
+  tab.click("Name it Drowned Bride")
+  wait(8s)
+  fungus = tab.bounding_box(css(".hatchling"))
+  expect fungus.y >= 0.0 and fungus.y + fungus.height <= 360.0
+}
+
 test "a saved egg that breaks the rules gives way to a whole one" {
   tab = open_tab("/")
   round = `{"species":"ossea","specimen":{"tests":["stain","thin_slice"]}}`
