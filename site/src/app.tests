@@ -1,4 +1,4 @@
-import test_tabs { css, open_tab, wait }
+import test_tabs { BrowserTab, css, open_tab, wait }
 import ./helpers { look_up, open_egg }
 
 with test_tabs
@@ -41,6 +41,35 @@ test "on a phone that's held sideways, the grown fungus is in view" {
   wait(8s)
   fungus = tab.bounding_box(css(".hatchling"))
   expect fungus.y >= 0.0 and fungus.y + fungus.height <= 360.0
+}
+
+// A phone both ways up, a zoomed laptop, and short and tall windows with two columns.
+const windows = [(360, 640), (568, 300), (683, 330), (1100, 450), (1600, 560), (1600, 900)]
+
+test "in a window of any shape, the whole garden is in view from the naming to the verdict" {
+  set_time_limit(300s)
+
+  // The page is left near its top by the first species, and scrolled down by the last.
+  title = each("Honey Scorpion", "Flamingo Mop")
+  tab = open_egg(:lugens)
+  tab.set_frame_rate(4)
+  for (width, height) in windows {
+    tab.resize(width, height)
+    tab.hover(css("h1"))
+    look_up(tab, title)
+    tab.click("Commit to this name")
+    wait(2s)
+    expect is_in_view(tab, "#garden", height) and is_in_view(tab, ".suspense button", height)
+    tab.press("enter")
+    expect is_in_view(tab, "#garden", height) and is_in_view(tab, ".verdict h2", height)
+    tab.click("Find another egg")
+  }
+}
+
+// A page scrolls by whole pixels, so a box may be a fraction of one over the edge.
+fn is_in_view(tab: BrowserTab, selector: Str, window_height: Int) -> Bool {
+  box = tab.bounding_box(css(selector))
+  box.y > -1.0 and box.y + box.height < F64(window_height) + 1.0
 }
 
 test "a saved egg that breaks the rules gives way to a whole one" {
