@@ -13,7 +13,7 @@ pub live is_over = @progress >= 1.0
 pub action play() {
   restart if running
 
-  Window.scroll_into_view("garden")
+  Window.scroll_to("garden")
   if Window.matches_media("(prefers-reduced-motion: reduce)") { return skip() }
   @progress = 0.0
   var last_frame = await Window.next_frame()
