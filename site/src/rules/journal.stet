@@ -54,6 +54,22 @@ pub fn Journal.play(edit self, move: Move, shown: Journal) {
     }
   }
 
+  // Each move that the rules allow takes effect on this journal, and isn't just tried.
+  claim if old self == shown {
+    match move {
+      :run(test) => if shown.round.named is none and shown.round.specimen.refusal(test) is none {
+        @round.specimen.tests == shown.round.specimen.tests + [test]
+      }
+      :name(name) => if shown.round.named is none {
+        @round.named == name
+          and if name == @round.secret() and @round.is_beyond_doubt() { @collection.has(name) }
+      }
+      :find_egg(draws) => if shown.round.named is not none {
+        @round.named is none and draws.has(@round.secret())
+      }
+    }
+  }
+
   // It makes no other move besides, even if this one is refused.
   claim identical(self, old self) or match move {
     :run(test) =>
