@@ -109,6 +109,13 @@ pub fn Specimen.is_lost(self, trait: Trait) -> Bool { @is_spoiled(trait) and not
 
 // The traits that this test would spoil, apart from those that are already read or spoiled.
 pub fn Specimen.put_at_risk(self, test: Test) -> List<Trait> {
+  claim every trait: Trait {
+    result.has(trait)
+      == (spoils(test, trait)
+        and not @is_spoiled(trait)
+        and every done in @tests { done.reads != trait })
+  }
+
   Trait.all.filter(trait => spoils(test, trait) and not @was_read(trait) and not @is_spoiled(trait))
 }
 
@@ -151,5 +158,15 @@ pub proof fn damage_is_for_good(earlier: Specimen, later: Specimen) {
   claim later.living_portions() <= earlier.living_portions()
   claim every test: Test {
     if earlier.is_spoiled(test.reads) { later.refusal(test) is not none }
+  }
+}
+
+// A test never costs the player a trait that its card didn't warn of, or warns of one that it
+// spares.
+pub proof fn no_trait_is_lost_without_warning(earlier: Specimen, test: Test, later: Specimen) {
+  require later.tests == earlier.tests + [test]
+
+  claim every trait: Trait {
+    earlier.put_at_risk(test).has(trait) == (later.is_lost(trait) and not earlier.is_lost(trait))
   }
 }
