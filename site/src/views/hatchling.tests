@@ -1,4 +1,4 @@
-import test_tabs { css, wait }
+import test_tabs { BrowserTab, css, wait }
 import ../drawing/shapes
 import ../helpers { look_up, name_egg, open_egg }
 
@@ -81,4 +81,18 @@ test "the hatching waits while its tab is hidden" {
   expect tab.is_visible("Skip ahead")
   wait(6s)
   expect tab.is_visible("A lucky guess, from 40 that fit.")
+}
+
+// The four whiffs start level, and only their CSS animation spreads them out.
+test "with reduced motion, the styles' animations stop too" {
+  set_time_limit(120s)
+  tab = open_egg(:cometes)
+  name_egg(tab, "Red Comet")
+  expect whiff_heights(tab).size == 4
+  tab.set_reduced_motion(true)
+  expect whiff_heights(tab).size == 1
+}
+
+fn whiff_heights(tab: BrowserTab) -> Set<Int> {
+  Set.of(tab.bounding_boxes(css(".whiff")).map(box => box.y.to_int() else panic("it has a place")))
 }
