@@ -1,0 +1,124 @@
+#!/usr/bin/env python3
+"""Plays the built site in Chromium and kills the browser, which no page test can do."""
+import functools
+import http.server
+import json
+import os
+import shutil
+import signal
+import subprocess
+import sys
+import tempfile
+import threading
+import time
+
+CHROME = os.environ.get("CHROME_PATH") or shutil.which("chromium") or shutil.which("google-chrome")
+
+
+class Browser:
+    """One tab of a headless Chromium, driven over a pipe by the DevTools protocol."""
+
+    def __init__(self, profile):
+        self.process = subprocess.Popen(
+            ["sh", "-c", 'exec "$@" 3<&0 4>&1 >/dev/null 2>&1', "sh", CHROME, "--headless",
+             "--no-sandbox", "--remote-debugging-pipe", f"--user-data-dir={profile}"],
+            stdin=subprocess.PIPE, stdout=subprocess.PIPE, start_new_session=True)
+        self.session = None
+        self.calls = 0
+
+    def __enter__(self):
+        tab = self.call("Target.createTarget", url="about:blank")
+        self.session = self.call("Target.attachToTarget", flatten=True, **tab)["sessionId"]
+        return self
+
+    def __exit__(self, *_):
+        os.killpg(self.process.pid, signal.SIGKILL)
+        self.process.wait()
+
+    def call(self, method, **params):
+        self.calls += 1
+        request = {"id": self.calls, "method": method, "params": params}
+        if self.session:
+            request["sessionId"] = self.session
+        self.process.stdin.write(json.dumps(request).encode() + b"\0")
+        self.process.stdin.flush()
+        while True:
+            message = json.loads(b"".join(iter(self.next_byte, b"\0")))
+            if message.get("id") == self.calls:
+                return message.get("result", {})
+
+    def next_byte(self):
+        return self.process.stdout.read(1) or sys.exit("Chromium has stopped")
+
+    def run(self, code):
+        return self.call("Runtime.evaluate", expression=code).get("result", {}).get("value")
+
+    def wait_for(self, code):
+        deadline = time.monotonic() + 30
+        while not self.run(code):
+            if time.monotonic() > deadline:
+                sys.exit(f"never true: {code}\n{self.run('document.body.innerText')}")
+            time.sleep(0.05)
+
+    def press(self, label):
+        self.wait_for(pressing(label))
+
+    def expect(self, text):
+        self.wait_for(f"document.body.innerText.includes({json.dumps(text)})")
+
+
+def pressing(label):
+    """JavaScript that presses a button, and says whether it was there."""
+    return f"""[...document.querySelectorAll("button")]
+        .filter(button => (button.ariaLabel ?? button.innerText) == {json.dumps(label)})
+        .map(button => button.click()).length > 0"""
+
+
+class Site(http.server.SimpleHTTPRequestHandler):
+    def log_message(self, *_):
+        pass
+
+
+def main():
+    if not CHROME:
+        with open(os.environ["SKIP_FILE"], "w") as reason:
+            reason.write("Chromium wasn't found")
+        return
+
+    site = functools.partial(Site, directory=os.environ["SITE"])
+    server = http.server.ThreadingHTTPServer(("127.0.0.1", int(os.environ["PORT"])), site)
+    threading.Thread(target=server.serve_forever, daemon=True).start()
+    url = f"http://127.0.0.1:{server.server_port}/"
+    older_save = json.dumps({
+        "round": {"species": "submersa", "specimen": {"tests": ["thin_slice"]}},
+        "egg_number": 7,
+        "collection": ["ossea"],
+    })
+
+    with tempfile.TemporaryDirectory(ignore_cleanup_errors=True) as profile:
+        with Browser(profile) as browser:
+            browser.call("Page.navigate", url=url)
+            browser.expect("Egg no. 1")
+            browser.run(f"localStorage.journal = {json.dumps(older_save)}; location.reload()")
+            for text in ["Egg no. 7", "ivory", "Collected: 1"]:
+                browser.expect(text)
+
+            # Chromium writes out its first change after five seconds, and then waits a minute.
+            time.sleep(7)
+            browser.press("Slice deeply")
+            browser.press("Name it Drowned Bride")
+            time.sleep(5)
+
+        with Browser(profile) as browser:
+            # This presses in the very moment that the page draws the button, if it ever does.
+            browser.call("Page.enable")
+            browser.call("Page.addScriptToEvaluateOnNewDocument", source=f"""
+                new MutationObserver((_, self) => {pressing("Stain it")} && self.disconnect())
+                    .observe(document, {{ childList: true, subtree: true }})""")
+            browser.call("Page.navigate", url=url)
+            for text in ["Egg no. 7", "Identified beyond doubt!", "Collected: 2"]:
+                browser.expect(text)
+
+
+if __name__ == "__main__":
+    main()
