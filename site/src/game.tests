@@ -1,5 +1,5 @@
 import json
-import test_tabs { BrowserTab, css, open_tab, wait }
+import test_tabs { BrowserTab, css, open_blank_tab, open_tab, wait }
 import ./helpers { name_egg, open_egg }
 
 with test_tabs
@@ -197,4 +197,49 @@ test "eggs are dealt at random, and mostly from the species that aren't collecte
 
 test "any of the forty can be drawn, so the collection can be finished" {
   expect Set.of(List.filled_by(2000, _ => random_species())).size == 40
+}
+
+// A crash puts back the text that the browser last wrote out, and keeps its files.
+type Event = move_on(Test) | write_out | crash | older_save_returns | reload
+type Events = List<Event> where it.size <= 8
+
+// Runs the test if it can be run, and otherwise names the egg, or finds the next.
+fn move_on(tab: BrowserTab, test: Test) {
+  if tab.is_visible("Find another egg") { return tab.click("Find another egg") }
+  if tab.attribute(test.label, "aria-disabled") != some("true") { return tab.click(test.label) }
+  name_egg(tab, saved_journal(tab).round.candidates()[0].title)
+}
+
+fn after_crash(tab: BrowserTab, written_out: Text?) -> BrowserTab {
+  tab.close()
+  next = open_blank_tab()
+  next.store(:local, "journal", written_out)
+  next.visit("/")
+  next
+}
+
+test "neither a crash nor an older save changes the game, whenever they come" (events: Events) {
+  set_time_limit(300s)
+  var tab = open_egg(:submersa)
+  var written_out = json.encode(saved_journal(tab))
+  tab.click("Slice thinly")
+  tab.click("Slice deeply")
+  for event in events + [:crash] {
+    played = saved_journal(tab)
+    match event {
+      :move_on(test) => {
+        move_on(tab, test)
+        expect saved_journal(tab) != played
+        continue
+      }
+      :write_out => written_out = json.encode(played)
+      :crash => tab = after_crash(tab, written_out)
+      :older_save_returns => tab.store(:local, "journal", written_out)
+      :reload => tab.reload()
+    }
+
+    expect saved_journal(tab) == played
+    expect tab.texts(css(".egg-number")) == ["Egg no. {played.egg_number}"]
+    expect tab.is_visible("Collected: {played.collection.size}")
+  }
 }
