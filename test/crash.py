@@ -60,11 +60,18 @@ class Browser:
                 sys.exit(f"never true: {code}\n{self.run('document.body.innerText')}")
             time.sleep(0.05)
 
+    def visit(self, url, first=""):
+        """Opens the page, and runs the JavaScript in `first` ahead of the page's own."""
+        self.call("Page.enable")
+        self.call("Page.addScriptToEvaluateOnNewDocument", source=first)
+        self.call("Page.navigate", url=url)
+
     def press(self, label):
         self.wait_for(pressing(label))
 
-    def expect(self, text):
-        self.wait_for(f"document.body.innerText.includes({json.dumps(text)})")
+    def expect(self, *texts):
+        for text in texts:
+            self.wait_for(f"document.body.innerText.includes({json.dumps(text)})")
 
 
 def pressing(label):
@@ -79,6 +86,41 @@ class Site(http.server.SimpleHTTPRequestHandler):
         pass
 
 
+def a_crash_loses_nothing(url, profile):
+    older_save = json.dumps({
+        "round": {"species": "submersa", "specimen": {"tests": ["thin_slice"]}},
+        "egg_number": 7,
+        "collection": ["ossea"],
+    })
+
+    with Browser(profile) as browser:
+        browser.visit(url)
+        browser.expect("Egg no. 1")
+        browser.run(f"localStorage.journal = {json.dumps(older_save)}; location.reload()")
+        browser.expect("Egg no. 7", "ivory", "Collected: 1")
+
+        # Chromium writes out its first change after five seconds, and then waits a minute.
+        time.sleep(7)
+        browser.press("Slice deeply")
+        browser.press("Name it Drowned Bride")
+        time.sleep(5)
+
+    with Browser(profile) as browser:
+        # This presses in the very moment that the page draws the button, if it ever does.
+        browser.visit(url, first=f"""
+            new MutationObserver(() => window.wasPressed ||= {pressing("Stain it")})
+                .observe(document, {{ childList: true, subtree: true }})""")
+        browser.expect("Egg no. 7", "Identified beyond doubt!", "Collected: 2")
+        assert not browser.run("window.wasPressed"), "the older egg was offered for testing"
+
+
+def play_goes_on_without_a_backup(url, profile):
+    with Browser(profile) as browser:
+        browser.visit(url, first="indexedDB.open = () => { throw new DOMException('refused') }")
+        browser.press("Warm it")
+        browser.expect("4 portions to spare", "Your game couldn't be backed up")
+
+
 def main():
     if not CHROME:
         with open(os.environ["SKIP_FILE"], "w") as reason:
@@ -88,36 +130,9 @@ def main():
     site = functools.partial(Site, directory=os.environ["SITE"])
     server = http.server.ThreadingHTTPServer(("127.0.0.1", int(os.environ["PORT"])), site)
     threading.Thread(target=server.serve_forever, daemon=True).start()
-    url = f"http://127.0.0.1:{server.server_port}/"
-    older_save = json.dumps({
-        "round": {"species": "submersa", "specimen": {"tests": ["thin_slice"]}},
-        "egg_number": 7,
-        "collection": ["ossea"],
-    })
-
-    with tempfile.TemporaryDirectory(ignore_cleanup_errors=True) as profile:
-        with Browser(profile) as browser:
-            browser.call("Page.navigate", url=url)
-            browser.expect("Egg no. 1")
-            browser.run(f"localStorage.journal = {json.dumps(older_save)}; location.reload()")
-            for text in ["Egg no. 7", "ivory", "Collected: 1"]:
-                browser.expect(text)
-
-            # Chromium writes out its first change after five seconds, and then waits a minute.
-            time.sleep(7)
-            browser.press("Slice deeply")
-            browser.press("Name it Drowned Bride")
-            time.sleep(5)
-
-        with Browser(profile) as browser:
-            # This presses in the very moment that the page draws the button, if it ever does.
-            browser.call("Page.enable")
-            browser.call("Page.addScriptToEvaluateOnNewDocument", source=f"""
-                new MutationObserver((_, self) => {pressing("Stain it")} && self.disconnect())
-                    .observe(document, {{ childList: true, subtree: true }})""")
-            browser.call("Page.navigate", url=url)
-            for text in ["Egg no. 7", "Identified beyond doubt!", "Collected: 2"]:
-                browser.expect(text)
+    for check in [a_crash_loses_nothing, play_goes_on_without_a_backup]:
+        with tempfile.TemporaryDirectory(ignore_cleanup_errors=True) as profile:
+            check(f"http://127.0.0.1:{server.server_port}/", profile)
 
 
 if __name__ == "__main__":

@@ -3,6 +3,7 @@
 main { display: grid; grid-template-columns: minmax(510px, 5fr) minmax(0, 7fr); align-items: start; gap: 1.25rem; }
 .outdoors { display: grid; gap: 0.6rem; }
 .story { min-height: 2.7em; margin: 0; font: italic 1.05rem/1.35 var(--font-heading); }
+.notice { margin: 0 0 0.7rem; padding: 0.5rem 0.8rem; border: 1px solid var(--gold); border-radius: 6px; color: var(--gold); }
 .suspense { display: flex; align-items: start; justify-content: space-between; gap: 1rem; }
 
 /* The tests stay at hand while the guide is scrolled, if there is room for them. */

@@ -9,13 +9,23 @@ import ./views/species_page { SpeciesPage }
 import ./views/verdict { Verdict }
 import ./words
 
-// No handler, action or task can save anything, except by making one of the journal's moves.
-claim never uses Storage.set except [game.make_move]
+// No handler, action or task can save anything, except by making one of the journal's moves, or by
+// keeping the save and its backup in step.
+claim never uses Storage.set except [game.make_move, game.keep_in_step]
 
 view Page() {
+  if not game.is_loading { <Game/> }
+}
+
+view Game() {
   <div class="page light">
     <Pigments/>
     <Masthead/>
+    if game.lacks_backup {
+      <p class="notice" role="alert">
+        "Your game couldn't be backed up, so a crash may undo some of it."
+      </p>
+    }
     <main>
       <div class="outdoors">
         <Garden/>

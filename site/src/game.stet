@@ -1,4 +1,6 @@
-// The page's state. The journal is saved after every move, so a reload doesn't mend the egg.
+// The page's state. The journal is saved after every move, so a reload doesn't mend the egg. A
+// killed browser can lose a minute of such saves, so it's backed up in a file too.
+import json
 import storage
 import ./hatching
 import ./rules/journal { Journal, Move }
@@ -8,9 +10,20 @@ import ./rules/specimen { Test, portion_count }
 // More draws make a species that isn't collected yet more likely to be dealt.
 const draws_per_egg = 4
 
+// This names both the save and its backup.
+const save_key = "journal"
+
 // A game begins with this egg whenever nothing is saved, as at first or once the save is cleared.
 var spare_egg = random_species()
-live saved = storage.slot("journal", Journal(@spare_egg))
+live saved = storage.slot(save_key, Journal(@spare_egg), on.outside_change: hear_of_change())
+
+// Until the backup has been read, the saved game may be an old one, which mustn't be played on.
+pub var is_loading = true
+
+var has_backup_failed = false
+
+// If the save itself has failed, the slot's own notice says so.
+pub live lacks_backup = @has_backup_failed and @saved.found is not none and not @saved.has_failed
 
 pub live egg_number = @saved.value.egg_number
 pub live collection = @saved.value.collection
@@ -46,12 +59,47 @@ fn random_species() -> Species { Species.all[Random.below(Species.all.size)] }
 
 pub fn consider(test: Test?) { @pointed_at = test }
 
-// This is the only function that may save (app.stet), so it should save nothing else.
+task load { keep_in_step() }
+
+fn hear_of_change() {
+  keep_in_step(was_cleared: Storage.get(:local, save_key) is none)
+}
+
+action keep_in_step(was_cleared: Bool = false) {
+  queue if running
+
+  // A game that's been cleared mustn't come back from its backup.
+  is_done = if was_cleared { await Storage.set_file(save_key, none) } else { await reconcile() }
+  @has_backup_failed = not is_done
+  @is_loading = false
+}
+
+// Restores the save if it lacks any of the backup's play, and otherwise backs it up. Returns false
+// if the browser won't read or write the backup. One that it won't read is never overwritten.
+fn reconcile() -> Bool {
+  text: Text? = match await Storage.get_file(save_key) {
+    :found(file) => (await Files.read_bytes(file) else return false).utf8_lossy()
+    :missing => none
+    :failed(_) => return false
+  }
+
+  backup = json.try_decode<Journal>(text else "")
+  if backup is some(kept) and not @saved.value.follows(kept) {
+    @saved.change(journal => journal = journal.or_backup(kept))
+  }
+
+  latest = @saved.found else return true
+  if latest == backup { return true }
+  await Storage.set_file(save_key, Files.from_bytes(save_key, "text/plain", json.encode(latest)))
+}
+
+// This is the only function that may save a move (app.stet), so it should save nothing else.
 fn make_move(move: Move) {
   claim Journal.play(_, move, old @saved.value) called
 
   shown = copy @saved.value
   @saved.change(journal => journal.play(move, shown))
+  keep_in_step()
 
   // That move may have been made on the spare egg, which mustn't come back whole.
   @spare_egg = random_species()

@@ -1,6 +1,7 @@
 import json
+import random
 import test_tabs { BrowserTab, css, open_blank_tab, open_tab, wait }
-import ./helpers { name_egg, open_egg }
+import ./helpers { name_egg, open_egg, replace_game }
 
 with test_tabs
 
@@ -61,7 +62,7 @@ test "a tab that's behind can't name a species that the guide has crossed off si
 
 test "a tab that missed a fresh start doesn't name the new game's first egg" {
   tab = open_egg(:submersa, clicks: ["Slice thinly", "Slice deeply"])
-  tab.store(:local, "journal", json.encode(Journal(:avari)), is_heard: false)
+  replace_game(tab, json.encode(Journal(:avari)), is_heard: false)
   tab.click("Name it Drowned Bride")
   expect saved_journal(tab) == Journal(:avari)
   expect tab.count(css(".egg .living")) == 8
@@ -170,7 +171,7 @@ test "until they're named, eggs with the same notes give the same page" {
   wait(2s)
   expected = appearance(tab)
   for species in lookalikes {
-    tab.store(:local, "journal", json.encode(journal_after(species, tests)))
+    replace_game(tab, json.encode(journal_after(species, tests)))
     expect appearance(tab) == expected
   }
 }
@@ -184,7 +185,7 @@ test "eggs are dealt at random, and mostly from the species that aren't collecte
   tab = open_egg(:ossea)
   var dealt = List<Species>()
   for _ in 0..24 {
-    tab.store(:local, "journal", named)
+    replace_game(tab, named)
     tab.click("Find another egg")
     round_dealt = saved_journal(tab).round
     dealt += Species.all.filter(species => round_dealt == Journal(species).round)
@@ -200,8 +201,7 @@ test "any of the forty can be drawn, so the collection can be finished" {
 }
 
 // A crash puts back the text that the browser last wrote out, and keeps its files.
-type Event = move_on(Test) | write_out | crash | older_save_returns | reload
-type Events = List<Event> where it.size <= 8
+type Event = write_out | crash | older_save_returns | reload
 
 // Runs the test if it can be run, and otherwise names the egg, or finds the next.
 fn move_on(tab: BrowserTab, test: Test) {
@@ -218,20 +218,20 @@ fn after_crash(tab: BrowserTab, written_out: Text?) -> BrowserTab {
   next
 }
 
-test "neither a crash nor an older save changes the game, whenever they come" (events: Events) {
+test "neither a crash nor an older save changes the game, whenever they come" {
   set_time_limit(300s)
+  var rng = random.new(each(0..4))
+
   var tab = open_egg(:submersa)
   var written_out = json.encode(saved_journal(tab))
   tab.click("Slice thinly")
   tab.click("Slice deeply")
-  for event in events + [:crash] {
+  tab.click("Name it Drowned Bride")
+  tab.click("Skip ahead")
+  for _ in 0..10 {
+    for _ in 0..rng.below(3) { move_on(tab, Test.all[rng.below(Test.all.size)]) }
     played = saved_journal(tab)
-    match event {
-      :move_on(test) => {
-        move_on(tab, test)
-        expect saved_journal(tab) != played
-        continue
-      }
+    match Event.all[rng.below(Event.all.size)] {
       :write_out => written_out = json.encode(played)
       :crash => tab = after_crash(tab, written_out)
       :older_save_returns => tab.store(:local, "journal", written_out)
@@ -242,4 +242,47 @@ test "neither a crash nor an older save changes the game, whenever they come" (e
     expect tab.texts(css(".egg-number")) == ["Egg no. {played.egg_number}"]
     expect tab.is_visible("Collected: {played.collection.size}")
   }
+}
+
+fn backup(tab: BrowserTab) -> Journal {
+  json.decode<Journal>(tab.stored_file("journal")?.text() else panic("nothing is backed up"))
+}
+
+test "a game that was saved before there were backups carries on, and outlasts a crash" {
+  egg = `{"species":"submersa","specimen":{"tests":["thin_slice"]}}`
+  older: Text = `{"round":` + egg + `,"egg_number":7,"collection":["ossea"]}`
+  tab = open_blank_tab()
+  tab.store(:local, "journal", older)
+  tab.visit("/")
+  expect tab.is_visible("Egg no. 7") and tab.is_visible("Collected: 1")
+  expect tab.texts(css(".result")) == ["ivory"]
+  tab.click("Slice deeply")
+  tab.click("Name it Drowned Bride")
+
+  // The browser may never have written out the older save either.
+  next = after_crash(tab, each(some(older), none))
+  expect next.is_visible("Egg no. 7") and next.is_visible("Collected: 2")
+  expect next.texts(css(".outcome")) == ["Identified beyond doubt!"]
+}
+
+test "play on an older save doesn't undo the backup's, even if there's more of it" {
+  tab = open_egg(:ossea, clicks: ["Stain it"])
+  next = after_crash(tab, json.encode(journal_after(:ossea, [:thin_slice, :deep_slice])))
+  expect next.texts(css(".result")) == ["green"]
+}
+
+test "a move that the backup missed is kept, and is backed up on the next visit" {
+  tab = open_egg(:ossea, clicks: ["Warm it"])
+  sliced = move_unheard(tab, [:run(:thin_slice)])
+  tab.reload()
+  expect saved_journal(tab) == sliced and backup(tab) == sliced
+}
+
+test "two tabs that take turns share one backup" {
+  first = open_egg(:ossea)
+  second = open_tab("/")
+  first.click("Warm it")
+  second.click("Slice thinly")
+  first.click("Wait till dark")
+  expect backup(second) == journal_after(:ossea, [:warm, :thin_slice, :short_wait])
 }

@@ -6,9 +6,15 @@ import ./rules/species { Species }
 // Opens the page on an egg of a known species, and presses these buttons.
 pub fn open_egg(species: Species, clicks: [Str] = []) -> BrowserTab {
   tab = open_tab("/")
-  tab.store(:local, "journal", json.encode(Journal(species)))
+  replace_game(tab, json.encode(Journal(species)))
   for label in clicks { tab.click(label) }
   tab
+}
+
+// Saves another game, and removes the backup that would bring the last one back.
+pub fn replace_game(tab: BrowserTab, text: Str, is_heard: Bool = true) {
+  tab.store_file("journal", none)
+  tab.store(:local, "journal", text, is_heard: is_heard)
 }
 
 pub fn look_up(tab: BrowserTab, title: Str) { tab.click(css(".entry .title", text: title)) }

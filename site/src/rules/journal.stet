@@ -11,7 +11,7 @@ pub type Journal {
 }
   // These hold for every move, even one that's added later.
   claim every method {
-    @keeps_the_egg(old self) and @keeps_an_honest_collection(old self)
+    @keeps_the_egg(old self) and @keeps_an_honest_collection(old self) and @follows(old self)
   }
 
 pub Journal is Json
@@ -38,6 +38,40 @@ pub fn Journal.new(first: Species) -> Journal {
   claim result.round == Round(first) and result.egg_number == 1 and result.collection.is_empty()
 
   Journal { round: Round(first), egg_number: 1, collection: Set() }
+}
+
+// Whether this holds all of the earlier journal's play, and perhaps some more.
+pub fn Journal.follows(self, earlier: Journal) -> Bool {
+  earlier.collection.all(species => @collection.has(species))
+    and (@egg_number > earlier.egg_number or @has_egg_of(earlier))
+}
+
+// Whether this has the earlier journal's egg, perhaps with more notes or a name.
+pub fn Journal.has_egg_of(self, earlier: Journal) -> Bool {
+  @egg_number == earlier.egg_number and @round.follows(earlier.round)
+}
+
+// However many moves lie between two saves, the later follows the earlier, and not the reverse.
+pub proof fn play_goes_one_way(first: Journal, second: Journal, third: Journal) {
+  require second.follows(first) and third.follows(second)
+
+  claim third.follows(first)
+  claim if first.follows(second) {
+    first.egg_number == second.egg_number and first.round == second.round
+  }
+}
+
+// The game to go on with. A crash leaves the save behind its backup, and a quick reload can leave
+// it ahead. If they've gone different ways, it's because someone played on an old save.
+pub fn Journal.or_backup(self, backup: Journal) -> Journal {
+  claim result == self or (result == backup and not @follows(backup))
+
+  // Whatever the save holds, it takes back no species, and no egg or damage, that's backed up.
+  claim every species in backup.collection { result.collection.has(species) }
+  claim result.egg_number >= backup.egg_number
+  claim if result.egg_number == backup.egg_number { result.round.continues(backup.round) }
+
+  if @follows(backup) { self } else { backup }
 }
 
 pub type Move = run(Test) | name(Species) | find_egg(draws: List<Species>)

@@ -33,3 +33,10 @@ test "a damaged egg can't be swapped for a fresh one before it's named" {
   journal.find_egg([:ossea])
   expect journal.round.specimen.tests == [:stain] and journal.egg_number == 1
 }
+
+test "a save that's a whole egg ahead still gives way to a backup with a species that it lacks" {
+  var other = Journal(:ossea)
+  other.name(:ossea)
+  other.find_egg([:avari])
+  expect other.or_backup(with_bone_chimes_identified()) == with_bone_chimes_identified()
+}

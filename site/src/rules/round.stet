@@ -24,6 +24,13 @@ pub spec fn Round.continues(self, earlier: Round) -> Bool {
     and (earlier.named is none or self == earlier)
 }
 
+pub fn Round.follows(self, earlier: Round) -> Bool {
+  claim result == @continues(earlier)
+
+  if earlier.named is not none { return self == earlier }
+  @species == earlier.species and @specimen.tests.starts_with(earlier.specimen.tests)
+}
+
 pub fn Round.new(species: Species) -> Round {
   claim result.species == species and result.specimen.tests.is_empty() and result.named is none
 
