@@ -13,7 +13,28 @@ test "when one species is left, naming it identifies the egg" {
   ])
   expect tab.texts(css(".outcome, .verdict h2")) == ["Identified beyond doubt!", "Bone Chimes"]
   expect tab.texts(css(".damage")) == [
-    "Yours grew from 4 of its 8 portions. It lost its scent to the thin slice. It lost its color and glow to the dye. It lost its tips to the deep slice.",
+    "Yours grew from 4 of its 8 portions. It lost its scent to the thin slice. It lost its color to the dye. It lost its tips to the deep slice.",
+  ]
+}
+
+test "a species that glows loses that to the dye, even if it has been read" {
+  tab = open_egg(:lemurum, clicks: ["Slice thinly", "Wait till dark", "Slice deeply", "Stain it"])
+  name_egg(tab, "Ghost Lantern")
+  expect tab.texts(css(".damage")) == [
+    "Yours grew from 3 of its 8 portions. It lost its scent to the thin slice. It lost its tips to the deep slice. It lost its color and glow to the dye.",
+  ]
+}
+
+test "a dark species has no glow to lose, whatever it's named, though the dye still spoils the test" {
+  tab = open_egg(:avari)
+  expect tab.has_text(css("#stain"), "Spoils color and glow")
+  tab.click("Stain it")
+  expect tab.is_disabled("Wait till dark")
+    and tab.has_text(css("#short_wait"), "Spoiled by the dye")
+  name_egg(tab, "Electric Eel")
+  expect tab.texts(css(".outcome, .damage")) == [
+    "You said Electric Eel, but it was…",
+    "Yours grew from 7 of its 8 portions. It lost its color to the dye.",
   ]
 }
 
