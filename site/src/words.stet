@@ -59,12 +59,13 @@ pub fn outcome(ending: Ending, candidate_count: Int) -> Text {
   }
 }
 
-pub fn damage(specimen: Specimen) -> Text {
+pub fn damage(species: Species, specimen: Specimen) -> Text {
+  had = [Trait.color, :scent, :glow, :tips].filter(trait => species.reading(trait) != :glow(:dark))
   var sentences: List<Text> = [
     "Yours grew from {specimen.living_portions()} of its {portion_count} portions.",
   ]
   for test in specimen.tests {
-    lost = [Trait.color, :scent, :glow, :tips].filter(trait => specimen.spoiler(trait) == test)
+    lost = had.filter(trait => specimen.spoiler(trait) == test)
     if lost.is_empty() { continue }
     sentences.push("It lost its {listed(lost)} to {culprit(test)}.")
   }

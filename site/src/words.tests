@@ -22,7 +22,7 @@ test "the verdict calls a trait lost just if the fungus would have had it, and h
     for species in Species.all {
       untouched = on_show(hatch(species, Specimen()))
       grown = on_show(hatch(species, specimen))
-      said = damage(specimen)
+      said = damage(species, specimen)
       expect Trait.all.filter(trait => said.contains(trait.name))
         == untouched.filter(trait => not grown.has(trait))
     }

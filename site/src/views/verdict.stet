@@ -17,7 +17,7 @@ pub view Verdict(ending: Ending) {
       <p class="outcome">{words.outcome(ending, game.candidates.size)}</p>
       <h2 tabindex="-1" autofocus>{ending.answer.title}</h2>
       <p class="lore">{lore.about(ending.answer)}</p>
-      <p class="damage">{words.damage(game.round.specimen)}</p>
+      <p class="damage">{words.damage(ending.answer, game.round.specimen)}</p>
       if ending.outcome == :lucky {
         <p class="reminder">"A guess doesn’t count toward your collection."</p>
       }
