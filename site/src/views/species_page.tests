@@ -1,4 +1,4 @@
-import test_tabs { css }
+import test_tabs { css, open_tab }
 import ../helpers { look_up, name_egg, open_egg }
 
 with test_tabs
@@ -28,4 +28,28 @@ test "the guide can still be read after naming, but the name can't be changed" {
   name_egg(tab, "Frost Stag")
   look_up(tab, "Bone Chimes")
   expect tab.is_visible("Furcella ossea") and not tab.is_visible("Commit to this name")
+}
+
+test "a species' page closes when another tab goes on to the next egg, and names nothing" {
+  first = open_egg(:ossea)
+  look_up(first, "Bone Chimes")
+  second = open_tab("/")
+  name_egg(second, "Bone Chimes")
+  second.click("Find another egg")
+  expect first.count(css("dialog")) == 0
+  expect first.is_visible("Egg no. 2") and first.count(css(".egg .living")) == 8
+  expect first.count(css(".verdict, .suspense")) == 0 and not first.is_disabled("Slice thinly")
+}
+
+test "a species' page stays open when another tab tests the same egg, and shows the new notes" {
+  first = open_egg(:submersa)
+  look_up(first, "Drowned Bride")
+  second = open_tab("/")
+  second.click("Slice thinly")
+  second.click("Slice deeply")
+  expect first.texts(css(".evidence"))
+    == ["matches", "matches", "not tested", "spoiled", "not tested", "spoiled"]
+  first.click("Commit to this name")
+  first.click("Skip ahead")
+  expect first.is_visible("Identified beyond doubt!")
 }
