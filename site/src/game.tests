@@ -68,6 +68,39 @@ test "a tab that missed a fresh start doesn't name the new game's first egg" {
   expect tab.count(css(".egg .living")) == 8
 }
 
+// The ways that the game can change under a tab that has Bone Chimes, thinly sliced, as egg no. 1.
+type Change = more_notes | next_egg | next_egg_alike | fresh_start | fresh_start_alike | cleared
+
+fn make_change(tab: BrowserTab, change: Change, is_heard: Bool) {
+  var journal = saved_journal(tab)
+  match change {
+    :more_notes => journal.run(:stain)
+    :next_egg | :next_egg_alike => {
+      journal.name(:ossea)
+      journal.find_egg([if change == :next_egg { Species.lugens } else { :ossea }])
+      journal.run(:thin_slice)
+    }
+    :fresh_start => journal = journal_after(:lugens, [:thin_slice])
+    :fresh_start_alike => journal = Journal(:ossea)
+    :cleared => return tab.store(:local, "journal", none, is_heard: is_heard)
+  }
+
+  replace_game(tab, json.encode(journal), is_heard: is_heard)
+}
+
+test "a species' page stays open just as long as its egg does, and names no other" {
+  set_time_limit(120s)
+  change = Change.all[each(0..Change.all.size)]
+  is_heard = each(true, false)
+
+  tab = open_egg(:ossea, clicks: ["Slice thinly"])
+  helpers.look_up(tab, "Bone Chimes")
+  make_change(tab, change, is_heard)
+  if not is_heard { tab.click("Commit to this name") }
+  expect tab.count(css("dialog")) == if change == :more_notes { 1 } else { 0 }
+  expect tab.count(css(".egg")) == 1 and tab.count(css(".verdict, .suspense")) == 0
+}
+
 test "a tab that's behind spends nothing on its first press, and plays on once it has caught up" {
   tab = open_egg(:ossea)
   warmed = move_unheard(tab, [:run(:warm)])
