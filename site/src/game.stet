@@ -34,8 +34,17 @@ pub live candidates = @round.candidates()
 // Until the egg is named, other files get only a stand-in for its species.
 tested claim @round == @round.disguised()
 
-// The species whose page of the guide is open.
-pub var looked_up: Species? = none
+data Bookmark { species: Species, opened_in: Journal }
+
+var bookmark: Bookmark? = none
+
+// The species whose page of the guide is open. A page can name the egg, so it closes with its egg.
+pub live looked_up: Species? = if @bookmark is some(mark)
+    and @saved.value.has_egg_of(mark.opened_in) {
+  mark.species
+} else {
+  none
+}
 
 // The test that the pointer or the keyboard is resting on.
 var pointed_at: Test? = none
@@ -107,11 +116,16 @@ fn make_move(move: Move) {
 
 pub fn run(test: Test) { make_move(:run(test)) }
 
-pub fn look_up(species: Species?) { @looked_up = species }
+pub fn look_up(species: Species?) {
+  @bookmark = species.map(chosen => Bookmark { species: chosen, opened_in: @saved.value })
+}
 
 pub fn commit_to(name: Species) {
-  @looked_up = none
   make_move(:name(name))
+
+  // A tab that was behind has only caught up.
+  if @round.named is none { return }
+  @bookmark = none
   hatching.play()
 }
 

@@ -112,6 +112,9 @@ pub fn Journal.play(edit self, move: Move, shown: Journal) {
     :find_egg(_) => @egg_number == old @egg_number + 1
   }
 
+  // The egg counts as the same one after every move, except one that finds the next.
+  claim @has_egg_of(old self) == (identical(self, old self) or move is not :find_egg(_))
+
   if self != shown { return }
   match move {
     :run(test) => @run(test)
