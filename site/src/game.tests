@@ -1,7 +1,7 @@
 import json
 import random
-import test_tabs { BrowserTab, css, open_blank_tab, open_tab, wait }
-import ./helpers { name_egg, open_egg, replace_game }
+import test_tabs { BrowserTab, css, open_tab, wait }
+import ./helpers { name_egg, open_egg, open_save, replace_game }
 
 with test_tabs
 
@@ -245,10 +245,7 @@ fn move_on(tab: BrowserTab, test: Test) {
 
 fn after_crash(tab: BrowserTab, written_out: Text?) -> BrowserTab {
   tab.close()
-  next = open_blank_tab()
-  next.store(:local, "journal", written_out)
-  next.visit("/")
-  next
+  open_save(written_out)
 }
 
 test "neither a crash nor an older save changes the game, whenever they come" {
@@ -284,9 +281,7 @@ fn backup(tab: BrowserTab) -> Journal {
 test "a game that was saved before there were backups carries on, and outlasts a crash" {
   egg = `{"species":"submersa","specimen":{"tests":["thin_slice"]}}`
   older: Text = `{"round":` + egg + `,"egg_number":7,"collection":["ossea"]}`
-  tab = open_blank_tab()
-  tab.store(:local, "journal", older)
-  tab.visit("/")
+  tab = open_save(older)
   expect tab.is_visible("Egg no. 7") and tab.is_visible("Collected: 1")
   expect tab.texts(css(".result")) == ["ivory"]
   tab.click("Slice deeply")

@@ -1,5 +1,5 @@
 import json
-import test_tabs { BrowserTab, css, open_tab }
+import test_tabs { BrowserTab, css, open_blank_tab, open_tab }
 import ./rules/journal { Journal }
 import ./rules/species { Species }
 
@@ -8,6 +8,14 @@ pub fn open_egg(species: Species, clicks: [Str] = []) -> BrowserTab {
   tab = open_tab("/")
   replace_game(tab, json.encode(Journal(species)))
   for label in clicks { tab.click(label) }
+  tab
+}
+
+// Opens the page with this text already saved.
+pub fn open_save(text: Str?) -> BrowserTab {
+  tab = open_blank_tab()
+  tab.store(:local, "journal", text)
+  tab.visit("/")
   tab
 }
 
