@@ -314,3 +314,46 @@ test "two tabs that take turns share one backup" {
   first.click("Wait till dark")
   expect backup(second) == journal_after(:ossea, [:warm, :thin_slice, :short_wait])
 }
+
+// Each part of a save is sound at first, and then spoiled in several ways. An empty one is left
+// out.
+const saved_eggs: List<Text> = [
+  `"round":{"species":"ossea","specimen":{"tests":["warm"]}}`,
+  `"round":{"species":"ossea","specimen":{"tests":["warm","warm"]}}`,
+  `"round":{"species":"truffle","specimen":{"tests":[]}}`,
+  `"round":{"species":"ossea","specimen":{"tests":[]},"named":3}`,
+  `"round":null`,
+  "",
+]
+
+const saved_numbers: List<Text> = [`"egg_number":61`, `"egg_number":"many"`, ""]
+const saved_collections: List<Text> = [`"collection":["avari"]`, `"collection":["truffle"]`, ""]
+
+test "whichever parts of a save are bad, only a bad number or collection loses the collection" {
+  set_time_limit(300s)
+  egg = each(0..saved_eggs.size)
+  (number, collected) = each((0, 0), (1, 0), (2, 0), (0, 1), (0, 2))
+  parts = [saved_eggs[egg], saved_numbers[number], saved_collections[collected]]
+  text = "\{" + parts.filter(part => not part.is_empty()).join(",") + "}"
+
+  tab = open_save(text)
+  shown = tab.texts(css(".egg-number, .notice"))
+  is_rest_sound = number == 0 and collected == 0
+  if not is_rest_sound {
+    expect shown == ["Egg no. 1", "Your saved game couldn't be read, so this is a new one."]
+  } else if egg == 0 {
+    expect shown == ["Egg no. 61"]
+  } else {
+    expect shown == [
+      "Egg no. 62",
+      "Your last egg couldn't be read, so here is another. Your collection is safe.",
+    ]
+  }
+
+  is_sound = is_rest_sound and egg == 0
+  expect tab.count(css(".egg .living")) == if is_sound { 7 } else { 8 }
+  tab.click("Slice thinly")
+  expect tab.count(css(".notice")) == 0
+  expect saved_journal(tab).collection.size == if is_rest_sound { 1 } else { 0 }
+  expect tab.stored(:local, "journal.unread") == if is_sound { none } else { some(text) }
+}
