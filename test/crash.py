@@ -128,7 +128,7 @@ def main():
         return
 
     site = functools.partial(Site, directory=os.environ["SITE"])
-    server = http.server.ThreadingHTTPServer(("127.0.0.1", int(os.environ["PORT"])), site)
+    server = http.server.ThreadingHTTPServer(("127.0.0.1", 0), site)
     threading.Thread(target=server.serve_forever, daemon=True).start()
     for check in [a_crash_loses_nothing, play_goes_on_without_a_backup]:
         with tempfile.TemporaryDirectory(ignore_cleanup_errors=True) as profile:
