@@ -21,6 +21,7 @@ view Game() {
   <div class="page light">
     <Pigments/>
     <Masthead/>
+    if game.load_loss is some(loss) { <p class="notice" role="alert">{words.apology(loss)}</p> }
     if game.lacks_backup {
       <p class="notice" role="alert">
         "Your game couldn't be backed up, so a crash may undo some of it."

@@ -4,6 +4,7 @@ import json
 import storage
 import ./hatching
 import ./rules/journal { Journal, Move }
+import ./rules/loss { Loss, loss_in }
 import ./rules/species { Species }
 import ./rules/specimen { Test, portion_count }
 
@@ -13,9 +14,17 @@ const draws_per_egg = 4
 // This names both the save and its backup.
 const save_key = "journal"
 
-// A game begins with this egg whenever nothing is saved, as at first or once the save is cleared.
-var spare_egg = random_species()
-live saved = storage.slot(save_key, Journal(@spare_egg), on.outside_change: hear_of_change())
+// The egg is dealt from these whenever no save can be read, as at first or once it's cleared.
+var spare_draws = random_draws()
+
+// What couldn't be read as the page loaded. It lasts until there's a save that can be.
+pub var load_loss: Loss? = none
+
+live saved = storage.slot(
+  save_key,
+  Journal.after(@load_loss, @spare_draws),
+  on.outside_change: hear_of_change(),
+)
 
 // Until the backup has been read, the saved game may be an old one, which mustn't be played on.
 pub var is_loading = true
@@ -66,9 +75,17 @@ pub live at_stake: List<Int> =
 
 fn random_species() -> Species { Species.all[Random.below(Species.all.size)] }
 
+fn random_draws() -> List<Species> { List.filled_by(draws_per_egg, _ => random_species()) }
+
 pub fn consider(test: Test?) { @pointed_at = test }
 
 task load { keep_in_step() }
+
+task forget_loss {
+  run while @load_loss is not none and @saved.found is not none
+
+  @load_loss = none
+}
 
 fn hear_of_change() {
   keep_in_step(was_cleared: Storage.get(:local, save_key) is none)
@@ -78,7 +95,7 @@ action keep_in_step(was_cleared: Bool = false) {
   queue if running
 
   // A game that's been cleared mustn't come back from its backup.
-  is_done = if was_cleared { await Storage.set_file(save_key, none) } else { await reconcile() }
+  is_done = if was_cleared { await write_file(save_key, none) } else { await reconcile() }
   @has_backup_failed = not is_done
   @is_loading = false
 }
@@ -86,12 +103,12 @@ action keep_in_step(was_cleared: Bool = false) {
 // Restores the save if it lacks any of the backup's play, and otherwise backs it up. Returns false
 // if the browser won't read or write the backup. One that it won't read is never overwritten.
 fn reconcile() -> Bool {
-  text: Text? = match await Storage.get_file(save_key) {
-    :found(file) => (await Files.read_bytes(file) else return false).utf8_lossy()
-    :missing => none
-    :failed(_) => return false
+  (is_available, text) = await read_backup()
+  if @is_loading and @saved.found is none {
+    @load_loss = loss_in([Storage.get(:local, save_key), text].filter_map(found => found))
   }
 
+  if not is_available { return false }
   backup = json.try_decode<Journal>(text else "")
   if backup is some(kept) and not @saved.value.follows(kept) {
     @saved.change(journal => journal = journal.or_backup(kept))
@@ -99,7 +116,25 @@ fn reconcile() -> Bool {
 
   latest = @saved.found else return true
   if latest == backup { return true }
-  await Storage.set_file(save_key, Files.from_bytes(save_key, "text/plain", json.encode(latest)))
+  is_damaged = text is not none and backup is none
+  if is_damaged and not await write_file("{save_key}.unread", text) { return false }
+  await write_file(save_key, json.encode(latest))
+}
+
+// Whether the browser answered, and the text if there's a backup.
+fn read_backup() -> (Bool, Text?) {
+  match await Storage.get_file(save_key) {
+    :found(file) => {
+      bytes = await Files.read_bytes(file)
+      (bytes is not none, bytes?.utf8_lossy())
+    }
+    :missing => (true, none)
+    :failed(_) => (false, none)
+  }
+}
+
+fn write_file(name: Str, text: Str?) -> Bool {
+  await Storage.set_file(name, text.map(contents => Files.from_bytes(name, "text/plain", contents)))
 }
 
 // This is the only function that may save a move (app.stet), so it should save nothing else.
@@ -111,7 +146,7 @@ fn make_move(move: Move) {
   keep_in_step()
 
   // That move may have been made on the spare egg, which mustn't come back whole.
-  @spare_egg = random_species()
+  @spare_draws = random_draws()
 }
 
 pub fn run(test: Test) { make_move(:run(test)) }
@@ -130,7 +165,7 @@ pub fn commit_to(name: Species) {
 }
 
 pub fn find_egg() {
-  make_move(:find_egg(List.filled_by(draws_per_egg, _ => random_species())))
+  make_move(:find_egg(random_draws()))
   @pointed_at = none
   Window.focus("bench")
 }

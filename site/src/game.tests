@@ -147,6 +147,7 @@ test "if the saved game is damaged while the page is open, the page goes on with
   tab.click("Stain it")
   dyed = species_of(saved_journal(tab))
   tab.store(:local, "journal", remains, is_heard: each(true, false))
+  expect tab.count(css(".notice")) == 0
   tab.click("Warm it")
   expect saved_journal(tab) == journal_after(dyed, [:stain, :warm])
 }
@@ -356,4 +357,52 @@ test "whichever parts of a save are bad, only a bad number or collection loses t
   expect tab.count(css(".notice")) == 0
   expect saved_journal(tab).collection.size == if is_rest_sound { 1 } else { 0 }
   expect tab.stored(:local, "journal.unread") == if is_sound { none } else { some(text) }
+}
+
+const eggless = `{"egg_number":9,"collection":["ossea","avari"]}`
+
+test "the notice outlasts a reload, and goes in every tab at the next move" {
+  first = open_save(eggless)
+  first.reload()
+  second = open_tab("/")
+  expect first.is_visible("Egg no. 10") and first.count(css(".notice")) == 1
+  second.click("Warm it")
+  expect first.count(css(".notice")) == 0
+  expect first.texts(css(".result")) == second.texts(css(".result"))
+
+  // What was rescued is an ordinary game now, and can be cleared like one.
+  first.store(:local, "journal", none)
+  expect first.is_visible("Egg no. 1") and first.count(css(".notice")) == 0
+}
+
+test "the notice goes at the next move even if that can't be saved" {
+  tab = open_save(eggless)
+  tab.set_storage_full(true)
+  tab.click("Warm it")
+  expect tab.count(css(".notice")) == 0 and tab.count(css(".egg .living")) == 7
+  expect tab.is_visible("Egg no. 10") and tab.is_visible("Collected: 2")
+}
+
+test "a crash that brings a damaged save back doesn't deal yet another egg" {
+  damaged: Text = each(eggless, "\{")
+  tab = open_save(damaged)
+  tab.click("Stain it")
+  stained = saved_journal(tab)
+  next = after_crash(tab, damaged)
+  expect saved_journal(next) == stained and next.count(css(".notice")) == 0
+}
+
+test "a damaged backup is rescued if it's all that's left, and its text is kept" {
+  tab = open_tab("/")
+  tab.store_file("journal", eggless)
+  tab.reload()
+  expect tab.is_visible("Egg no. 10") and tab.count(css(".notice")) == 1
+  tab.click("Warm it")
+  expect backup(tab).collection.size == 2 and tab.stored_file("journal.unread")?.text() == eggless
+}
+
+test "a page that's open on its first egg takes no notice of a damaged save" {
+  tab = open_tab("/")
+  tab.store(:local, "journal", eggless)
+  expect tab.is_visible("Egg no. 1") and tab.count(css(".notice")) == 0
 }

@@ -1,6 +1,7 @@
 // The sentences that the page builds from the state of a round.
 import ./rules/guide
 import ./rules/key { Advice }
+import ./rules/loss { Loss }
 import ./rules/round { Ending }
 import ./rules/species { Species }
 import ./rules/specimen { Refusal, Specimen, Test, portion_count }
@@ -81,4 +82,9 @@ pub fn hint(advice: Advice) -> Text {
   }
 
   "“{advice.test.label}. {prospect}”"
+}
+
+pub table apology(loss: Loss) -> Str {
+  :egg(_) => "Your last egg couldn't be read, so here is another. Your collection is safe."
+  :game   => "Your saved game couldn't be read, so this is a new one."
 }

@@ -1,5 +1,6 @@
 // All that's kept between visits: the current egg, and the species that have been identified.
 import json { Json }
+import ./loss { Loss }
 import ./round { Round }
 import ./species { Species }
 import ./specimen { Test }
@@ -38,6 +39,25 @@ pub fn Journal.new(first: Species) -> Journal {
   claim result.round == Round(first) and result.egg_number == 1 and result.collection.is_empty()
 
   Journal { round: Round(first), egg_number: 1, collection: Set() }
+}
+
+// The game to begin with when there's no saved one that can be read.
+pub fn Journal.after(loss: Loss?, draws: [Species]) -> Journal {
+  require not draws.is_empty()
+
+  claim result.round == Round(result.round.secret()) and draws.has(result.round.secret())
+  claim if loss is some(:egg(remains)) {
+    result.egg_number == remains.egg_number + 1 and identical(result.collection, remains.collection)
+  } else {
+    result.egg_number == 1 and result.collection.is_empty()
+  }
+
+  some(:egg(remains)) = loss else return Journal(draws[0])
+  Journal {
+    round: Round(deal(draws, remains.collection)),
+    egg_number: remains.egg_number + 1,
+    collection: remains.collection,
+  }
 }
 
 // Whether this holds all of the earlier journal's play, and perhaps some more.
@@ -159,8 +179,6 @@ pub fn Journal.name(edit self, name: Species) {
   if @round.ending()?.outcome == some(:identified) { @collection.add(name) }
 }
 
-// Deals the first of these random draws that isn't collected yet, or else the last of them. That
-// makes new species likelier without ever making an old one impossible.
 pub fn Journal.find_egg(edit self, draws: [Species]) {
   require not draws.is_empty()
 
@@ -178,7 +196,14 @@ pub fn Journal.find_egg(edit self, draws: [Species]) {
   claim identical(@collection, old @collection)
 
   if @round.named is none { return }
-  @round =
-    Round(draws.first_where(species => not @collection.has(species)) else draws[draws.size - 1])
+  @round = Round(deal(draws, @collection))
   @egg_number += 1
+}
+
+// The first of these random draws that isn't collected yet, or else the last of them. That makes
+// new species likelier without ever making an old one impossible.
+fn deal(draws: [Species], collection: Set<Species>) -> Species {
+  require not draws.is_empty()
+
+  draws.first_where(species => not collection.has(species)) else draws[draws.size - 1]
 }

@@ -1,3 +1,5 @@
+import ./loss { Remains }
+
 fn with_bone_chimes_identified() -> Journal {
   var journal = Journal(:ossea)
   for test in [Test.thin_slice, :stain, :deep_slice] { journal.run(test) }
@@ -39,4 +41,9 @@ test "a save that's a whole egg ahead still gives way to a backup with a species
   other.name(:ossea)
   other.find_egg([:avari])
   expect other.or_backup(with_bone_chimes_identified()) == with_bone_chimes_identified()
+}
+
+test "the egg that replaces a lost one is a new species if one was drawn" {
+  remains = Remains { egg_number: 9, collection: Set.of([Species.ossea]) }
+  expect Journal.after(:egg(remains), [:ossea, :avari, :ignea]).round == Round(:avari)
 }

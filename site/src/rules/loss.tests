@@ -1,0 +1,28 @@
+fn save(number: Int, egg: Str) -> Text {
+  `{"egg_number":` + "{number}" + `,"collection":["avari"],"round":` + egg + "}"
+}
+
+fn sound(number: Int) -> Text { save(number, `{"species":"ossea","specimen":{"tests":[]}}`) }
+
+fn eggless(number: Int) -> Text { save(number, "null") }
+
+fn egg_lost(number: Int) -> Loss {
+  :egg(Remains { egg_number: number, collection: Set.of([Species.avari]) })
+}
+
+fn loss_in_either_order(one: Text, other: Text) -> Loss? {
+  loss_in(if each(true, false) { [one, other] } else { [other, one] })
+}
+
+test "nothing is lost if nothing was saved, or if a sound copy got as far as any" {
+  expect loss_in([]) is none
+  expect loss_in_either_order(sound(9), each(eggless(9), eggless(8), "")) is none
+}
+
+test "the remains that got furthest are kept, even over a sound copy that's behind" {
+  expect loss_in_either_order(eggless(9), each(sound(8), eggless(8), "")) == egg_lost(9)
+}
+
+test "text that isn't a save, or has no next number, loses the game" {
+  expect loss_in([each("", "null", "[]", "\{}", eggless(Int.max_value()))]) == some(:game)
+}
