@@ -1,5 +1,5 @@
 #!/usr/bin/env python3
-"""Plays the built site in Chromium and kills the browser, which no page test can do."""
+"""Tries what no page test can: killing Chromium, and the moment before the backup is read."""
 import functools
 import http.server
 import json
@@ -121,6 +121,16 @@ def play_goes_on_without_a_backup(url, profile):
         browser.expect("4 portions to spare", "Your game couldn't be backed up")
 
 
+def a_reload_keeps_its_place(url, profile):
+    with Browser(profile) as browser:
+        browser.visit(url)
+        browser.expect("Egg no. 1")
+        browser.run("scrollTo(0, 500); window.isOld = true")
+        time.sleep(1)
+        browser.call("Page.reload")
+        browser.wait_for("!window.isOld && document.querySelector('main') && scrollY == 500")
+
+
 def main():
     if not CHROME:
         with open(os.environ["SKIP_FILE"], "w") as reason:
@@ -130,7 +140,7 @@ def main():
     site = functools.partial(Site, directory=os.environ["SITE"])
     server = http.server.ThreadingHTTPServer(("127.0.0.1", 0), site)
     threading.Thread(target=server.serve_forever, daemon=True).start()
-    for check in [a_crash_loses_nothing, play_goes_on_without_a_backup]:
+    for check in [a_crash_loses_nothing, play_goes_on_without_a_backup, a_reload_keeps_its_place]:
         with tempfile.TemporaryDirectory(ignore_cleanup_errors=True) as profile:
             check(f"http://127.0.0.1:{server.server_port}/", profile)
 

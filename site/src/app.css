@@ -1,5 +1,8 @@
 .page { max-width: 1560px; min-height: 100dvh; margin: 0 auto; padding: 0 1.25rem 1.25rem; background: none; color: var(--paper); }
 
+/* This is taller than the game, so that a reload can scroll back to where the player was. */
+.loading { height: 500rem; }
+
 main { display: grid; grid-template-columns: minmax(510px, 5fr) minmax(0, 7fr); align-items: start; gap: 1.25rem; }
 .outdoors { display: grid; gap: 0.6rem; }
 .story { min-height: 2.7em; margin: 0; font: italic 1.05rem/1.35 var(--font-heading); }

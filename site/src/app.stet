@@ -14,7 +14,7 @@ import ./words
 claim never uses Storage.set except [game.make_move, game.keep_in_step]
 
 view Page() {
-  if not game.is_loading { <Game/> }
+  if game.is_loading { <div class="loading"></div> } else { <Game/> }
 }
 
 view Game() {
