@@ -51,7 +51,8 @@ class Browser:
         return self.process.stdout.read(1) or sys.exit("Chromium has stopped")
 
     def run(self, code):
-        return self.call("Runtime.evaluate", expression=code).get("result", {}).get("value")
+        reply = self.call("Runtime.evaluate", expression=code, userGesture=True)
+        return reply.get("result", {}).get("value")
 
     def wait_for(self, code):
         deadline = time.monotonic() + 30
@@ -74,9 +75,9 @@ class Browser:
             self.wait_for(f"document.body.innerText.includes({json.dumps(text)})")
 
 
-def pressing(label):
+def pressing(label, window="window"):
     """JavaScript that presses a button, and says whether it was there."""
-    return f"""[...document.querySelectorAll("button")]
+    return f"""[...{window}.document.querySelectorAll("button")]
         .filter(button => (button.ariaLabel ?? button.innerText) == {json.dumps(label)})
         .map(button => button.click()).length > 0"""
 
@@ -114,6 +115,22 @@ def a_crash_loses_nothing(url, profile):
         assert not browser.run("window.wasPressed"), "the older egg was offered for testing"
 
 
+def tabs_that_press_at_once_keep_one_game(url, profile):
+    with Browser(profile) as browser:
+        browser.visit(url)
+        browser.press("Wait till dark")
+        browser.run("window.other = open(location.href)")
+        browser.wait_for("other.document.body.innerText.includes('4 portions to spare')")
+        time.sleep(7)
+        browser.run(pressing("Stain it") + ";" + pressing("Slice deeply", window="other"))
+        time.sleep(5)
+        assert browser.run("other.document.body.innerText.includes('3 portions to spare')")
+
+    with Browser(profile) as browser:
+        browser.visit(url)
+        browser.expect("3 portions to spare", "Spoiled by the dye")
+
+
 def play_goes_on_without_a_backup(url, profile):
     with Browser(profile) as browser:
         browser.visit(url, first="indexedDB.open = () => { throw new DOMException('refused') }")
@@ -140,7 +157,8 @@ def main():
     site = functools.partial(Site, directory=os.environ["SITE"])
     server = http.server.ThreadingHTTPServer(("127.0.0.1", 0), site)
     threading.Thread(target=server.serve_forever, daemon=True).start()
-    for check in [a_crash_loses_nothing, play_goes_on_without_a_backup, a_reload_keeps_its_place]:
+    for check in [a_crash_loses_nothing, tabs_that_press_at_once_keep_one_game,
+                  play_goes_on_without_a_backup, a_reload_keeps_its_place]:
         with tempfile.TemporaryDirectory(ignore_cleanup_errors=True) as profile:
             check(f"http://127.0.0.1:{server.server_port}/", profile)
 
