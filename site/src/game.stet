@@ -55,6 +55,13 @@ pub live looked_up: Species? = if @bookmark is some(mark)
   none
 }
 
+// Otherwise the page would open again if a new game dealt an egg just like its own.
+task forget_bookmark {
+  run while @bookmark is not none and @looked_up is none
+
+  @bookmark = none
+}
+
 // The test that the pointer or the keyboard is resting on.
 var pointed_at: Test? = none
 

@@ -53,3 +53,11 @@ test "a species' page stays open when another tab tests the same egg, and shows 
   first.click("Skip ahead")
   expect first.is_visible("Identified beyond doubt!")
 }
+
+test "a page that has closed with its egg stays closed if a new game deals one just like it" {
+  tab = open_egg(:ossea)
+  look_up(tab, "Bone Chimes")
+  _ = open_egg(:avari)
+  _ = open_egg(:ossea)
+  expect tab.count(css("dialog")) == 0
+}
