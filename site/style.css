@@ -33,7 +33,7 @@ dialog.leaf::backdrop { background: #060b0ab8; }
   * { animation: none !important; transition: none !important; }
 }
 
-/* The four natural colors and the three dyes. */
+/* The four natural colors and the three dyes, and what the sun leaves, which is grayer than ivory. */
 .is-scarlet { --pale: #ffa183; --rich: #e8382b; --deep: #6e1414; }
 .is-amber { --pale: #ffdf8e; --rich: #f2a11c; --deep: #7a4508; }
 .is-ivory { --pale: #fffdf4; --rich: #e9e0c8; --deep: #7c7259; }
@@ -41,3 +41,4 @@ dialog.leaf::backdrop { background: #060b0ab8; }
 .is-blue { --pale: #b3dcff; --rich: #3b8bf0; --deep: #16337a; }
 .is-green { --pale: #cdf5a8; --rich: #45b95a; --deep: #14532a; }
 .is-violet { --pale: #dfc4ff; --rich: #9a5cf0; --deep: #42207e; }
+.is-bleached { --pale: #f1f3f4; --rich: #b4bbc0; --deep: #596168; }

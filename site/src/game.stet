@@ -37,6 +37,7 @@ pub live lacks_backup = @has_backup_failed and @saved.found is not none and not 
 pub live egg_number = @saved.value.egg_number
 pub live collection = @saved.value.collection
 pub live round = @saved.value.round.disguised()
+pub live weather = @round.specimen.weather
 pub live notes = @round.notes()
 pub live candidates = @round.candidates()
 
@@ -77,8 +78,9 @@ pub live considered: Test? = if @pointed_at is some(test)
 // The portions that the considered test would use up.
 live first_living = portion_count - @round.specimen.living_portions()
 
-pub live at_stake: List<Int> =
-  List.filled_by(@considered?.cost else 0, index => @first_living + index)
+live stake = if @considered is some(test) { @round.specimen.cost(test) } else { 0 }
+
+pub live at_stake: List<Int> = List.filled_by(@stake, index => @first_living + index)
 
 fn random_species() -> Species { Species.all[Random.below(Species.all.size)] }
 

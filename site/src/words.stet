@@ -4,7 +4,7 @@ import ./rules/key { Advice }
 import ./rules/loss { Loss }
 import ./rules/round { Ending }
 import ./rules/species { Species }
-import ./rules/specimen { Refusal, Specimen, Test, portion_count }
+import ./rules/specimen { Refusal, Specimen, Spoiler, portion_count }
 import ./rules/traits { Reading, Trait }
 
 pub fn observation(note: Reading) -> Text {
@@ -19,18 +19,21 @@ pub fn observation(note: Reading) -> Text {
   }
 }
 
-pub table culprit(test: Test) -> Str {
-  :thin_slice               => "the thin slice"
-  :deep_slice               => "the deep slice"
-  :stain                    => "the dye"
-  :warm                     => "the heat"
-  :short_wait or :long_wait => "the wait"
+pub fn culprit(spoiler: Spoiler) -> Text {
+  match spoiler {
+    :weather(weather) => "the {weather.name}"
+    :test(:thin_slice) => "the thin slice"
+    :test(:deep_slice) => "the deep slice"
+    :test(:stain) => "the dye"
+    :test(:warm) => "the heat"
+    :test(:short_wait | :long_wait) => "the wait"
+  }
 }
 
 pub fn excuse(refusal: Refusal) -> Text {
   match refusal {
     :already_done => "Done"
-    :spoiled(test) => "Spoiled by {culprit(test)}"
+    :spoiled(spoiler) => "Spoiled by {culprit(spoiler)}"
     :too_few_portions => "Too few portions to spare"
   }
 }
@@ -65,10 +68,11 @@ pub fn damage(species: Species, specimen: Specimen) -> Text {
   var sentences: List<Text> = [
     "Yours grew from {specimen.living_portions()} of its {portion_count} portions.",
   ]
-  for test in specimen.tests {
-    lost = had.filter(trait => specimen.spoiler(trait) == test)
+  for spoiler in [Spoiler.weather(specimen.weather)]
+      + specimen.tests.map(test => Spoiler.test(test)) {
+    lost = had.filter(trait => specimen.spoiler(trait) == spoiler)
     if lost.is_empty() { continue }
-    sentences.push("It lost its {listed(lost)} to {culprit(test)}.")
+    sentences.push("It lost its {listed(lost)} to {culprit(spoiler)}.")
   }
 
   sentences.join(" ")

@@ -1,5 +1,5 @@
 import ./rules/adult { Adult, hatch }
-import ./rules/helpers { specimen_after }
+import ./rules/helpers { all_specimens, each_weather }
 
 // The traits that someone would notice in a grown fungus.
 fn on_show(adult: Adult) -> List<Trait> {
@@ -12,13 +12,8 @@ fn on_show(adult: Adult) -> List<Trait> {
   })
 }
 
-fn specimens_from(tests: List<Test>) -> List<Specimen> {
-  specimen = specimen_after(tests)
-  [specimen] + specimen.possible_tests().flat_map(test => specimens_from(tests + [test]))
-}
-
 test "the verdict calls a trait lost just if the fungus would have had it, and hasn't" {
-  for specimen in specimens_from([]) {
+  for specimen in all_specimens(each_weather()) {
     for species in Species.all {
       untouched = on_show(hatch(species, Specimen()))
       grown = on_show(hatch(species, specimen))

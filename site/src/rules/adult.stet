@@ -4,12 +4,13 @@ import ./species { Species }
 import ./specimen { Specimen, portion_count }
 import ./traits { Color, Glow, Scent, Stain, Tips }
 
-pub type Paint = natural(Color) | dyed(Stain)
+pub type Paint = natural(Color) | dyed(Stain) | bleached
 
 pub fn Paint.word(self) -> Literal {
   match self {
     :natural(color) => color.name
     :dyed(stain) => stain.name
+    :bleached => "bleached"
   }
 }
 
@@ -19,19 +20,38 @@ pub data Adult { paint: Paint, scent: Scent?, glow: Glow?, tips: Tips?, grows: L
 pub fn hatch(species: Species, specimen: Specimen) -> Adult {
   claim result.grows.size == portion_count
   claim every index, portion in specimen.portions() { result.grows[index] == (portion is none) }
-  claim (result.paint is :dyed(_)) == specimen.is_spoiled(:color)
+  claim (result.paint is not :natural(_)) == specimen.is_spoiled(:color)
+  claim (result.paint is :dyed(_)) == specimen.tests.has(:stain)
   claim (result.scent is none) == specimen.is_spoiled(:scent)
   claim (result.glow is none) == specimen.is_spoiled(:glow)
   claim (result.tips is none) == specimen.is_spoiled(:tips)
 
   // What it does show is the species' own, and so is the color that the dye turns it.
-  claim result.paint == :natural(species.color) or result.paint == :dyed(species.stain)
+  claim result.paint == :natural(species.color)
+    or result.paint == :dyed(species.stain)
+    or result.paint == :bleached
   claim result.scent is none or result.scent == species.scent
   claim result.glow is none or result.glow == species.glow
   claim result.tips is none or result.tips == species.tips
 
+  // What the weather spoiled never shows.
+  claim match specimen.weather {
+    :fair => true
+    :sun => result.paint is not :natural(_)
+    :frost => result.paint is not :dyed(_)
+    :wind => result.scent is none
+  }
+
+  paint: Paint = if specimen.tests.has(:stain) {
+    :dyed(species.stain)
+  } else if specimen.is_spoiled(:color) {
+    :bleached
+  } else {
+    :natural(species.color)
+  }
+
   Adult {
-    paint: if specimen.tests.has(:stain) { :dyed(species.stain) } else { :natural(species.color) },
+    paint,
     scent: if specimen.is_spoiled(:scent) { none } else { species.scent },
     glow: if specimen.is_spoiled(:glow) { none } else { species.glow },
     tips: if specimen.is_spoiled(:tips) { none } else { species.tips },

@@ -19,3 +19,11 @@ test "an egg that was stained and sliced deeply grows up with the damage" {
     grows: [false, false, false, true, true, true, true, true],
   }
 }
+
+test "the sun bleaches an egg that isn't dyed, the wind takes its scent, and frost takes nothing" {
+  whole = hatch(:cometes, Specimen())
+  expect hatch(:cometes, Specimen(weather: :sun)) == Adult { ..whole, paint: :bleached }
+  expect hatch(:cometes, specimen_after([:stain], weather: :sun)).paint == :dyed(:green)
+  expect hatch(:cometes, Specimen(weather: :wind)) == Adult { ..whole, scent: none }
+  expect hatch(:cometes, Specimen(weather: :frost)) == whole
+}

@@ -4,6 +4,7 @@ import ./guide
 import ./round { Round }
 import ./species { Species }
 import ./specimen { Specimen, Test }
+import ./weather { Weather }
 
 // How the best play turns out, added up over all the species that the egg might be.
 pub data Outlook { in_doubt: Int, portions_used: Int }
@@ -24,7 +25,7 @@ fn outlook_after(test: Test, before: Specimen, among: [Species]) -> Outlook? {
   var specimen = copy before
   specimen.undergo(test) catch _ { panic("only possible tests are tried") }
 
-  var total = Outlook { in_doubt: 0, portions_used: test.cost * among.size }
+  var total = Outlook { in_doubt: 0, portions_used: before.cost(test) * among.size }
   for group in groups {
     rest = advise(specimen, group.members)?.outlook else outlook_at_end(group.members)
     total.in_doubt += rest.in_doubt
@@ -38,16 +39,17 @@ fn outlook_at_end(among: [Species]) -> Outlook {
   Outlook { in_doubt: if among.size == 1 { 0 } else { among.size }, portions_used: 0 }
 }
 
-// The first search is by far the largest, and is the same for every egg.
-const opening = advise(Specimen(), Species.all)
+// The first search is by far the largest, and is the same for every egg in one weather.
+const openings = Weather.all.map(weather => advise(Specimen(weather: weather), Species.all))
 
 pub fn advice_for(round: Round) -> Advice? {
-  if round.specimen.tests.is_empty() { opening } else { advise(round.specimen, round.candidates()) }
+  if round.specimen.tests.is_empty() { return openings[Int(round.specimen.weather)] }
+  advise(round.specimen, round.candidates())
 }
 
 // An egg of this species, after all the tests that the key advises.
-pub fn follow(species: Species) -> Round {
-  var round = Round(species)
+pub fn follow(species: Species, weather: Weather) -> Round {
+  var round = Round(species, weather: weather)
   while advice_for(round) is some(advice) {
     round.run(advice.test) catch _ { panic("only possible tests are advised") }
   }
@@ -55,7 +57,10 @@ pub fn follow(species: Species) -> Round {
   round
 }
 
-// The build plays a real round for each species, so the search itself needn't be trusted.
-const identifiable = Species.all.filter(species => follow(species).candidates() == [species])
+// The build plays a real round for each species in each weather, so the search itself needn't be
+// trusted.
+const identifiable = Species.all.filter(
+  species => Weather.all.all(weather => follow(species, weather).candidates() == [species])
+)
 
 pub proof fn every_species_can_be_identified(species: Species) { claim identifiable.has(species) }

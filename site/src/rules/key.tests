@@ -1,4 +1,4 @@
-import ./helpers { round_after, specimen_after }
+import ./helpers { all_specimens, each_weather, round_after, specimen_after }
 
 test "the key picks the only test that separates two lookalikes" {
   advice = advise(Specimen(), [:avari, :ferruginea])
@@ -15,32 +15,57 @@ test "the key has nothing to offer when the telling trait is spoiled, or one spe
   expect advise(Specimen(), [:avari]) is none
 }
 
-test "a deep slice is the only first test that gives up certainty" {
+test "a deep slice is the only first test that gives up certainty, for a fair egg" {
   risky = Test.all.filter(test => outlook_after(test, Specimen(), Species.all)?.in_doubt != 0)
   expect risky == [:deep_slice]
 }
 
-test "no fixed list of tests identifies more than 28 species" {
-  expect most_identified_after([]) == 28
+test "each other weather has safe openings of its own" {
+  expect safe_openings(:sun) == [:stain]
+  expect safe_openings(:frost) == [:warm, :long_wait]
+  expect safe_openings(:wind) == [:thin_slice, :short_wait]
 }
 
-fn most_identified_after(tests: List<Test>) -> Int {
-  next = specimen_after(tests).possible_tests()
-  next.map(test => most_identified_after(tests + [test])).max()
-    else Species.all.count(species => round_after(species, tests).candidates().size == 1)
+fn safe_openings(weather: Weather) -> List<Test> {
+  whole = Specimen(weather: weather)
+  whole.possible_tests().filter(test => outlook_after(test, whole, Species.all)?.in_doubt == 0)
+}
+
+test "no fixed list of tests identifies more than 28 species, or 36 in wind" {
+  weather = each_weather()
+  expect most_identified(weather) == if weather == :wind { 36 } else { 28 }
+}
+
+fn most_identified(weather: Weather) -> Int? {
+  all_specimens(weather)
+    .filter(specimen => specimen.possible_tests().is_empty())
+    .map(
+      specimen => Species.all.count(
+        species => round_after(species, specimen.tests, weather: weather).candidates().size == 1
+      )
+    )
+    .max()
+}
+
+test "in any weather, following the key leaves just the right name" {
+  weather = each_weather()
+  for species in Species.all {
+    round = follow(species, weather)
+    expect round.candidates() == [species] and round.specimen.weather == weather
+  }
 }
 
 test "in every position that can be reached, the key's advice is as good as any" {
   set_time_limit(120s)
-  check_positions_from([], Species.all)
+  check_positions_from([], Species.all, each_weather())
 }
 
 // `among` is what's left after these tests, for one set of results.
-fn check_positions_from(tests: List<Test>, among: [Species]) {
-  specimen = specimen_after(tests)
+fn check_positions_from(tests: List<Test>, among: [Species], weather: Weather) {
+  specimen = specimen_after(tests, weather: weather)
   best = best_play(specimen, among)
   is_dead_end = specimen.possible_tests().all(test => results_of(test, among).size == 1)
-  advice = advice_for(round_after(among[0], tests))
+  advice = advice_for(round_after(among[0], tests, weather: weather))
   expect (advice is none) == is_dead_end
   if advice is some(given) {
     achieved = best_play_by(given.test, specimen, among)
@@ -49,7 +74,7 @@ fn check_positions_from(tests: List<Test>, among: [Species]) {
   }
 
   for test in specimen.possible_tests() {
-    for left in results_of(test, among) { check_positions_from(tests + [test], left) }
+    for left in results_of(test, among) { check_positions_from(tests + [test], left, weather) }
   }
 }
 
@@ -65,11 +90,12 @@ fn best_play(specimen: Specimen, among: [Species]) -> Outlook {
 }
 
 fn best_play_by(test: Test, specimen: Specimen, among: [Species]) -> Outlook {
-  after = specimen_after(specimen.tests + [test])
+  after = specimen_after(specimen.tests + [test], weather: specimen.weather)
   rests = results_of(test, among).map(left => best_play(after, left))
   Outlook {
     in_doubt: rests.sum(rest => rest.in_doubt),
-    portions_used: test.cost * among.size + rests.sum(rest => rest.portions_used),
+    portions_used: (specimen.living_portions() - after.living_portions()) * among.size
+      + rests.sum(rest => rest.portions_used),
   }
 }
 

@@ -5,6 +5,7 @@ import ./guide
 import ./species { Species }
 import ./specimen { Specimen, Test }
 import ./traits { Reading, Trait }
+import ./weather { Weather }
 
 pub type Round { species: Species, pub readonly specimen: Specimen, pub readonly named: Species? }
   // No method swaps the egg, mends it or takes back a name, even one that's added later.
@@ -17,7 +18,7 @@ pub data AlreadyNamed {}
 // The species, for other files' claims. No code can call a spec function, so it stays hidden.
 pub spec fn Round.secret(self) -> Species { @species }
 
-// Whether this is the same egg as the earlier one, with all of its damage and any name that it had.
+// Whether this is the same egg as the earlier one, with its weather, its damage and any name.
 pub spec fn Round.continues(self, earlier: Round) -> Bool {
   @species == earlier.species
     and @specimen.continues(earlier.specimen)
@@ -28,13 +29,16 @@ pub fn Round.follows(self, earlier: Round) -> Bool {
   claim result == @continues(earlier)
 
   if earlier.named is not none { return self == earlier }
-  @species == earlier.species and @specimen.tests.starts_with(earlier.specimen.tests)
+  @species == earlier.species
+    and @specimen.weather == earlier.specimen.weather
+    and @specimen.tests.starts_with(earlier.specimen.tests)
 }
 
-pub fn Round.new(species: Species) -> Round {
+pub fn Round.new(species: Species, weather: Weather = :fair) -> Round {
   claim result.species == species and result.specimen.tests.is_empty() and result.named is none
+  claim result.specimen.weather == weather
 
-  Round { species, specimen: Specimen(), named: none }
+  Round { species, specimen: Specimen(weather: weather), named: none }
 }
 
 // What each test showed, in the order that they were run.
@@ -88,9 +92,10 @@ pub fn Round.disguised(self) -> Round {
   Round { ..self, species: @candidates()[0] }
 }
 
-// Until they're named, two eggs with the same notes are the same to the page.
+// Until they're named, two eggs with the same weather and notes are the same to the page.
 pub proof fn only_the_notes_show(one: Round, other: Round) {
   require one.named is none and other.named is none and one.notes() == other.notes()
+  require one.specimen.weather == other.specimen.weather
 
   claim one.disguised() == other.disguised()
 }

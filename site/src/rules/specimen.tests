@@ -9,7 +9,7 @@ test "each test takes its portions in turn" {
 
 test "color can be read before staining, but not after" {
   expect specimen_after([:thin_slice, :stain]).tests.size == 2
-  expect specimen_after([:stain, :thin_slice]) fails :spoiled(:stain)
+  expect specimen_after([:stain, :thin_slice]) fails :spoiled(:test(:stain))
 }
 
 test "no order reads color, scent and stain together" {
@@ -33,4 +33,35 @@ test "a saved specimen that breaks the rules isn't loaded" {
   expect json.try_decode<Specimen>(`{"tests":["stain","thin_slice"]}`) is none
   expect json.try_decode<Specimen>(`{"tests":["warm","long_wait","deep_slice","thin_slice"]}`)
     is none
+}
+
+test "the weather closes its test from the start, and keeps the blame" {
+  expect specimen_after([:thin_slice], weather: :sun) fails :spoiled(:weather(:sun))
+  expect specimen_after([:stain, :thin_slice], weather: :sun) fails :spoiled(:weather(:sun))
+  expect specimen_after([:warm, :stain], weather: :frost) fails :spoiled(:weather(:frost))
+  expect specimen_after([:deep_slice, :warm], weather: :wind) fails :spoiled(:weather(:wind))
+}
+
+test "in wind, a thin slice takes two portions and a long wait takes one" {
+  expect specimen_after([:thin_slice, :long_wait], weather: :wind).portions()
+    == [some(:thin_slice), some(:thin_slice), some(:long_wait), none, none, none, none, none]
+  expect specimen_after([:stain, :long_wait, :deep_slice], weather: :wind).spare_portions() == 1
+  expect specimen_after(
+    [:short_wait, :long_wait, :deep_slice, :thin_slice],
+    weather: :wind,
+  ) fails :too_few_portions
+}
+
+test "a saved specimen is judged by its own weather, which is fair if it has none" {
+  expect json.try_decode<Specimen>(`{"tests":[]}`) == Specimen(weather: :fair)
+  expect json.try_decode<Specimen>(`{"tests":["thin_slice"],"weather":"sun"}`) is none
+  expect json.try_decode<Specimen>(`{"tests":[],"weather":"hail"}`) is none
+
+  only_in_fair = `{"tests":["thin_slice","short_wait","stain","deep_slice"],"weather":"wind"}`
+  expect json.try_decode<Specimen>(only_in_fair) is none
+  expect json.try_decode<Specimen>(only_in_fair.replace("wind", "fair")) is not none
+
+  only_in_wind = `{"tests":["short_wait","stain","long_wait","deep_slice"],"weather":"wind"}`
+  expect json.try_decode<Specimen>(only_in_wind) is not none
+  expect json.try_decode<Specimen>(only_in_wind.replace("wind", "fair")) is none
 }

@@ -44,11 +44,13 @@ view Portions() {
 view TestCard(test: Test) {
   live refusal = game.round.specimen.refusal(test)
   live note = game.round.note_on(test.reads)
+  live cost = game.round.specimen.cost(test)
 
   // A card that's really disabled would drop the keyboard's focus as soon as it was pressed.
   <button
     class="plain test"
     class.done={@note is not none}
+    class.has-new-price={@cost != test.fair_cost}
     class.threatened={
       @refusal is none and game.considered is some(other) and spoils(other, test.reads)
     }
@@ -66,8 +68,9 @@ view TestCard(test: Test) {
     <span class="about" id="about-{test.name}">
       <span class="terms">
         <b>{test.reads.label}</b>
-        " for {test.cost.with_noun("portion", "portions")}"
+        " for {@cost.with_noun("portion", "portions")}"
       </span>
+      if @cost != test.fair_cost { <span class="repriced">"usually {test.fair_cost}"</span> }
       if @note is some(note) {
         <span class="result"><Labeled reading={note}/></span>
       } else if @refusal is some(refusal) {

@@ -63,3 +63,42 @@ test "neither a reload nor a second tab mends the egg" {
   expect first.count(css(".result")) == 2
   expect first.texts(css(".result")) == second.texts(css(".result"))
 }
+
+test "what the weather spoiled is refused, and no card warns of spoiling it again" {
+  sun = open_egg(:lemurum, weather: :sun)
+  expect sun.is_disabled("Slice thinly")
+  expect sun.texts(css("#thin_slice .excuse, #stain .risk"))
+    == ["Spoiled by the sun", "Spoils glow"]
+
+  frost = open_egg(:avari, weather: :frost)
+  expect frost.is_disabled("Stain it") and frost.texts(css(".excuse")) == ["Spoiled by the frost"]
+  expect frost.texts(css("#warm .risk, #long_wait .risk"))
+    == ["Spoils no other test", "Spoils no other test"]
+
+  wind = open_egg(:ossea, weather: :wind)
+  expect wind.is_disabled("Warm it") and wind.texts(css(".excuse")) == ["Spoiled by the wind"]
+  expect wind.texts(css("#thin_slice .risk, #deep_slice .risk"))
+    == ["Spoils no other test", "Spoils tips"]
+}
+
+test "the cards give the wind's prices, and mark the two that have changed" {
+  tab = open_egg(:ossea, weather: :wind)
+  expect tab.texts(css(".terms")) == [
+    "Color for 2 portions", "Arms for 2 portions", "Stain for 1 portion",
+    "Scent for 1 portion", "Glow for 1 portion", "Tips for 1 portion",
+  ]
+  expect tab.texts(css(".has-new-price :is(.name, .repriced)"))
+    == ["Slice thinly", "usually 1", "Wait three days", "usually 2"]
+  expect open_egg(:ossea, weather: :sun).count(css(".has-new-price, .repriced")) == 0
+}
+
+test "the previews and the egg go by the wind's prices" {
+  tab = open_egg(:ossea, weather: :wind)
+  tab.hover("Wait three days")
+  expect tab.count(css(".portions .at-stake")) == 1 and tab.count(css(".egg .at-stake")) == 1
+  tab.hover("Slice thinly")
+  expect tab.count(css(".portions .at-stake")) == 2 and tab.count(css(".egg .at-stake")) == 2
+  tab.click("Slice thinly")
+  tab.click("Wait three days")
+  expect tab.count(css(".egg .thin_slice")) == 2 and tab.count(css(".egg .long_wait")) == 1
+}

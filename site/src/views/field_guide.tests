@@ -1,5 +1,5 @@
 import test_tabs { css, open_tab, wait }
-import ../helpers { name_egg, open_egg }
+import ../helpers { look_up, name_egg, open_egg }
 
 with test_tabs
 
@@ -56,4 +56,13 @@ test "a new egg wipes the crosses, even those that weren't filed yet" {
   tab.click("Find another egg")
   wait(2s)
   expect tab.count(css(".possible .entry")) == 40 and tab.count(css(".cross")) == 0
+}
+
+test "what the weather spoiled is shown as spoiled, in the guide and on a species' page" {
+  tab = open_egg(:hamata, clicks: ["Wait till dark"], weather: :sun)
+  wait(2s)
+  expect tab.texts(css(".trait.spoiled small")) == List.filled(13, Text("Color"))
+  look_up(tab, "Brass Fishhook")
+  expect tab.texts(css(".evidence"))
+    == ["spoiled", "not tested", "not tested", "not tested", "matches", "not tested"]
 }

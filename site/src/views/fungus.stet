@@ -64,6 +64,7 @@ pub view Pigments() {
   <svg class="pigments" aria-hidden="true">
     for color in Color.all { <Flesh word={color.name}/> }
     for stain in Stain.all { <Flesh word={stain.name}/> }
+    <Flesh word="bleached"/>
     <radialGradient id="halo">
       <stop offset="0" stop-color="#b8ffe0" stop-opacity="0.75"/>
       <stop offset="0.55" stop-color="#5fe8c0" stop-opacity="0.32"/>

@@ -11,7 +11,9 @@ pub view Verdict(ending: Ending) {
   <section class="verdict {ending.outcome.name}" aria-label="Verdict">
     <figure>
       <Plate species={ending.answer}/>
-      <figcaption>"If left untouched"</figcaption>
+      <figcaption>
+        "If left untouched" if game.weather == :sun { ", and in the shade" }
+      </figcaption>
     </figure>
     <div>
       <p class="outcome">{words.outcome(ending, game.candidates.size)}</p>
@@ -25,7 +27,7 @@ pub view Verdict(ending: Ending) {
     <footer>
       <dl class="routes">
         <Route who="You" played={game.round}/>
-        <Route who="The mycologist" played={key.follow(ending.answer)}/>
+        <Route who="The mycologist" played={key.follow(ending.answer, game.weather)}/>
       </dl>
       <button class="primary" on.click={game.find_egg()}>"Find another egg"</button>
     </footer>

@@ -1,0 +1,94 @@
+// Whole rounds in each weather, as the owner described them.
+import test_tabs { BrowserTab, css }
+import ./helpers { name_egg, open_egg }
+import ./rules/weather { Weather }
+
+with test_tabs
+
+// Runs the test, and returns how many species are left.
+fn left_after(tab: BrowserTab, label: Str) -> Int? {
+  tab.click(label)
+  tab.texts(css(".tally strong"))[0].to_int()
+}
+
+fn spare(tab: BrowserTab) -> Text { tab.texts(css(".portions strong"))[0] }
+
+fn advice(tab: BrowserTab) -> Text {
+  tab.click("Ask a mycologist")
+  tab.texts(css(".notable"))[0]
+}
+
+test "Ghost Lantern in sun is identified, and grows up dyed" {
+  tab = open_egg(:lemurum, weather: :sun)
+  expect advice(tab) == "“Stain it. Whatever you find, you can still get to one name.”"
+  expect left_after(tab, "Stain it") == 14
+  expect left_after(tab, "Wait three days") == 3
+  expect left_after(tab, "Warm it") == 1
+  expect tab.texts(css(".result")) == ["blue", "aniseed", "barbs"]
+  expect tab.texts(css(".excuse"))
+    == ["Spoiled by the sun", "Too few portions to spare", "Spoiled by the dye"]
+  name_egg(tab, "Ghost Lantern")
+  expect tab.texts(css(".outcome, .damage")) == [
+    "Identified beyond doubt!",
+    "Yours grew from 4 of its 8 portions. It lost its color to the sun. It lost its glow to the dye.",
+  ]
+  expect tab.count(css(".hatchling .flesh[fill='url(#flesh-blue)']")) == 8
+}
+
+test "Bone Chimes in wind is identified by four tests" {
+  tab = open_egg(:ossea, weather: :wind)
+  expect advice(tab) == "“Wait till dark. Whatever you find, you can still get to one name.”"
+  expect left_after(tab, "Wait till dark") == 14
+  expect left_after(tab, "Stain it") == 7
+  expect left_after(tab, "Wait three days") == 2 and spare(tab) == "2 portions to spare"
+  expect left_after(tab, "Slice deeply") == 1
+  name_egg(tab, "Bone Chimes")
+  expect tab.texts(css(".damage")) == [
+    "Yours grew from 3 of its 8 portions. It lost its scent to the wind. It lost its color to the dye. It lost its tips to the deep slice.",
+  ]
+}
+
+test "Bone Chimes in wind runs out of portions, and is guessed" {
+  tab = open_egg(:ossea, clicks: ["Slice thinly"], weather: :wind)
+  expect spare(tab) == "3 portions to spare"
+  tab.click("Wait three days")
+  expect spare(tab) == "2 portions to spare"
+  tab.click("Wait till dark")
+  expect spare(tab) == "1 portion to spare" and tab.is_disabled("Slice deeply")
+  expect tab.texts(css("#deep_slice .excuse")) == ["Too few portions to spare"]
+  name_egg(tab, "Bone Chimes")
+  expect tab.texts(css(".outcome")) == ["A lucky guess, from 2 that fit."]
+}
+
+test "Miser's Purse in frost is misnamed, and the mycologist's route is for frost" {
+  tab = open_egg(
+    :avari,
+    clicks: ["Slice thinly", "Wait till dark", "Wait three days"],
+    weather: :frost,
+  )
+  name_egg(tab, "Toffee Tears")
+  expect tab.texts(css(".damage"))
+    == ["Yours grew from 4 of its 8 portions. It lost its scent to the thin slice."]
+  expect tab.texts(css(".routes div:last-child :is(dt, .step)"))
+    == ["The mycologist kept 4 portions", "Warm it → 13", "Slice thinly → 4", "Wait three days → 1"]
+}
+
+test "Brass Fishhook in sun grows up bleached" {
+  tab = open_egg(:hamata, weather: :sun)
+  expect left_after(tab, "Wait three days") == 8
+  expect left_after(tab, "Wait till dark") == 2
+  expect left_after(tab, "Warm it") == 2
+  name_egg(tab, "Brass Fishhook")
+  expect tab.texts(css(".damage"))
+    == ["Yours grew from 4 of its 8 portions. It lost its color to the sun."]
+  expect tab.count(css(".hatchling .flesh[fill='url(#flesh-bleached)']")) == 8
+  expect tab.count(css("#flesh-bleached")) == 1 and tab.count(css(".garden .is-amber")) == 0
+  expect tab.texts(css(".verdict figcaption")) == ["If left untouched, and in the shade"]
+}
+
+test "an untouched egg has no scent in wind, and has it in frost" {
+  (weather, whiffs) = each((Weather.wind, 0), (Weather.frost, 4))
+  tab = open_egg(:cometes, weather: weather)
+  name_egg(tab, "Red Comet")
+  expect tab.count(css(".whiff")) == whiffs
+}
