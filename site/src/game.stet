@@ -7,6 +7,7 @@ import ./rules/journal { Journal, Move }
 import ./rules/loss { Loss, loss_in }
 import ./rules/species { Species }
 import ./rules/specimen { Test, portion_count }
+import ./rules/weather { Shift }
 
 // More draws make a species that isn't collected yet more likely to be dealt.
 const draws_per_egg = 4
@@ -85,6 +86,8 @@ pub live at_stake: List<Int> = List.filled_by(@stake, index => @first_living + i
 fn random_species() -> Species { Species.all[Random.below(Species.all.size)] }
 
 fn random_draws() -> List<Species> { List.filled_by(draws_per_egg, _ => random_species()) }
+
+fn random_shift() -> Shift { 1 + Random.below(3) }
 
 pub fn consider(test: Test?) { @pointed_at = test }
 
@@ -174,7 +177,7 @@ pub fn commit_to(name: Species) {
 }
 
 pub fn find_egg() {
-  make_move(:find_egg(random_draws()))
+  make_move(:find_egg(random_draws(), random_shift()))
   @pointed_at = none
   Window.focus("bench")
 }

@@ -2,6 +2,8 @@ import json
 import random
 import test_tabs { BrowserTab, css, open_tab, wait }
 import ./helpers { name_egg, open_egg, open_save, replace_game }
+import ./rules/helpers as rule_helpers { round_after }
+import ./rules/weather { Weather }
 
 with test_tabs
 
@@ -37,7 +39,7 @@ test "a tab that's behind can't put a wrong name right" {
 test "a tab that's behind can't throw away the next egg" {
   tab = open_egg(:ossea)
   name_egg(tab, "Bone Chimes")
-  next = move_unheard(tab, [:find_egg([:avari]), :run(:warm)])
+  next = move_unheard(tab, [:find_egg([:avari], 1), :run(:warm)])
   tab.click("Find another egg")
   expect saved_journal(tab) == next
   expect tab.texts(css(".result")) == ["carrion"]
@@ -45,7 +47,7 @@ test "a tab that's behind can't throw away the next egg" {
 
 test "a tab that's a whole egg behind doesn't name or test the new one, but catches up" {
   tab = open_egg(:submersa, clicks: ["Slice thinly", "Slice deeply"])
-  next = move_unheard(tab, [:name(:submersa), :find_egg([:avari])])
+  next = move_unheard(tab, [:name(:submersa), :find_egg([:avari], 1)])
   tab.click(each("Name it Drowned Bride", "Stain it"))
   expect saved_journal(tab) == next
   expect tab.is_visible("Egg no. 2") and tab.count(css(".egg .living")) == 8
@@ -77,7 +79,7 @@ fn make_change(tab: BrowserTab, change: Change, is_heard: Bool) {
     :more_notes => journal.run(:stain)
     :next_egg | :next_egg_alike => {
       journal.name(:ossea)
-      journal.find_egg([if change == :next_egg { Species.lugens } else { :ossea }])
+      journal.find_egg([if change == :next_egg { Species.lugens } else { :ossea }], 1)
       journal.run(:thin_slice)
     }
     :fresh_start => journal = journal_after(:lugens, [:thin_slice])
@@ -168,9 +170,10 @@ test "the first egg keeps its species and its damage even if nothing can be save
 }
 
 fn species_of(journal: Journal) -> Species {
-  tests = journal.round.specimen.tests
-  Species.all.first_where(species => journal_after(species, tests).round == journal.round)
-    else panic("the egg is unnamed")
+  specimen = journal.round.specimen
+  Species.all.first_where(
+    species => round_after(species, specimen.tests, weather: specimen.weather) == journal.round
+  ) else panic("the egg is unnamed")
 }
 
 // Between them, these run each test.
@@ -232,6 +235,30 @@ test "eggs are dealt at random, and mostly from the species that aren't collecte
 
 test "any of the forty can be drawn, so the collection can be finished" {
   expect Set.of(List.filled_by(2000, _ => random_species())).size == 40
+}
+
+fn named_game(number: Int, last: Weather) -> Text {
+  egg = `{"species":"ossea","named":"ossea","specimen":{"tests":[],"weather":"` + last.name + `"}}`
+  `{"egg_number":` + "{number}" + `,"collection":[],"round":` + egg + "}"
+}
+
+test "the page deals each of the three weathers that the last egg didn't have" {
+  set_time_limit(120s)
+  last = each(Weather.fair, Weather.wind)
+  tab = open_tab("/")
+  var dealt = Set<Weather>()
+  for _ in 0..12 {
+    replace_game(tab, named_game(2, last))
+    tab.click("Find another egg")
+    dealt.add(saved_journal(tab).round.specimen.weather)
+  }
+
+  expect dealt.size == 3 and not dealt.has(last)
+}
+
+test "the three shifts of weather are drawn evenly" {
+  shifts = List.filled_by(3000, _ => random_shift())
+  for shift in 1..=3 { expect 900 < shifts.count(drawn => drawn == shift) < 1100 }
 }
 
 // A crash puts back the text that the browser last wrote out, and keeps its files.
@@ -405,4 +432,27 @@ test "a page that's open on its first egg takes no notice of a damaged save" {
   tab = open_tab("/")
   tab.store(:local, "journal", eggless)
   expect tab.is_visible("Egg no. 1") and tab.count(css(".notice")) == 0
+}
+
+test "once an egg has been shown, no reload, crash, older save or other tab changes its weather" {
+  set_time_limit(120s)
+  before = named_game(7, :fair)
+  tab = open_save(before)
+  tab.click("Find another egg")
+  dealt = saved_journal(tab)
+  shown = tab.texts(css(".excuse"))
+  expect shown.size == 1
+
+  tab.reload()
+  expect tab.texts(css(".excuse")) == shown and open_tab("/").texts(css(".excuse")) == shown
+
+  // Another tab deals the same species from the older save, in each weather that it might draw.
+  for shift in 1..=3 {
+    var other = json.decode<Journal>(before)
+    other.find_egg([species_of(dealt)], shift)
+    tab.store(:local, "journal", json.encode(other))
+    expect saved_journal(tab) == dealt
+  }
+
+  expect after_crash(tab, before).texts(css(".excuse")) == shown
 }

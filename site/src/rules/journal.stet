@@ -4,6 +4,10 @@ import ./loss { Loss }
 import ./round { Round }
 import ./species { Species }
 import ./specimen { Test }
+import ./weather { Shift, Weather }
+
+// A new player learns the game on this many eggs, before the weather turns.
+const fair_eggs = 2
 
 pub type Journal {
   pub readonly round: Round,
@@ -17,7 +21,7 @@ pub type Journal {
 
 pub Journal is Json
 
-// The egg keeps its species, its damage and its name, until a named one gives way to a whole one.
+// The egg keeps its species, weather, damage and name, until a named one gives way to a whole one.
 pub spec fn Journal.keeps_the_egg(self, earlier: Journal) -> Bool {
   if @egg_number == earlier.egg_number {
     @round.continues(earlier.round)
@@ -45,7 +49,9 @@ pub fn Journal.new(first: Species) -> Journal {
 pub fn Journal.after(loss: Loss?, draws: [Species]) -> Journal {
   require not draws.is_empty()
 
-  claim result.round == Round(result.round.secret()) and draws.has(result.round.secret())
+  // This egg isn't saved until it's touched, so it's always fair, and a reload can't change that.
+  claim result.round == Round(result.round.secret(), weather: :fair)
+    and draws.has(result.round.secret())
   claim if loss is some(:egg(remains)) {
     result.egg_number == remains.egg_number + 1 and identical(result.collection, remains.collection)
   } else {
@@ -94,7 +100,7 @@ pub fn Journal.or_backup(self, backup: Journal) -> Journal {
   if @follows(backup) { self } else { backup }
 }
 
-pub type Move = run(Test) | name(Species) | find_egg(draws: List<Species>)
+pub type Move = run(Test) | name(Species) | find_egg(draws: List<Species>, shift: Shift)
 
 // A tab that's behind may show another egg, or less of the evidence. No move can be taken back, so
 // one counts only if the game is still just as it was shown to the player who chose it.
@@ -104,7 +110,7 @@ pub fn Journal.play(edit self, move: Move, shown: Journal) {
     match move {
       :run(test) => Journal.run(_, test) called
       :name(name) => Journal.name(_, name) called
-      :find_egg(draws) => Journal.find_egg(_, draws) called
+      :find_egg(draws, shift) => Journal.find_egg(_, draws, shift) called
     }
   }
 
@@ -118,7 +124,7 @@ pub fn Journal.play(edit self, move: Move, shown: Journal) {
         @round.named == name
           and if name == @round.secret() and @round.is_beyond_doubt() { @collection.has(name) }
       }
-      :find_egg(draws) => if shown.round.named is not none {
+      :find_egg(draws, _) => if shown.round.named is not none {
         @round.named is none and draws.has(@round.secret())
       }
     }
@@ -129,17 +135,17 @@ pub fn Journal.play(edit self, move: Move, shown: Journal) {
     :run(test) =>
       @round.specimen.tests == old @round.specimen.tests + [test] and @round.named is none
     :name(name) => @round.named == name and @round.specimen == old @round.specimen
-    :find_egg(_) => @egg_number == old @egg_number + 1
+    :find_egg(_, _) => @egg_number == old @egg_number + 1
   }
 
   // The egg counts as the same one after every move, except one that finds the next.
-  claim @has_egg_of(old self) == (identical(self, old self) or move is not :find_egg(_))
+  claim @has_egg_of(old self) == (identical(self, old self) or move is not :find_egg(_, _))
 
   if self != shown { return }
   match move {
     :run(test) => @run(test)
     :name(name) => @name(name)
-    :find_egg(draws) => @find_egg(draws)
+    :find_egg(draws, shift) => @find_egg(draws, shift)
   }
 }
 
@@ -179,7 +185,7 @@ pub fn Journal.name(edit self, name: Species) {
   if @round.ending()?.outcome == some(:identified) { @collection.add(name) }
 }
 
-pub fn Journal.find_egg(edit self, draws: [Species]) {
+pub fn Journal.find_egg(edit self, draws: [Species], shift: Shift) {
   require not draws.is_empty()
 
   // A damaged egg can't be traded for a whole one until it has been named.
@@ -188,16 +194,32 @@ pub fn Journal.find_egg(edit self, draws: [Species]) {
   // A named egg always gives way to a whole one, which is new to the collection if any draw was.
   claim if old @round.named is not none {
     @egg_number == old @egg_number + 1
-      and @round == Round(@round.secret())
+      and @round == Round(@round.secret(), weather: @round.specimen.weather)
       and draws.has(@round.secret())
       and @collection.has(@round.secret()) == every species in draws { @collection.has(species) }
+  }
+
+  // The first two eggs are fair. After those, the weather always changes, whatever the species.
+  claim if old @round.named is not none {
+    spec last = old @round.specimen.weather
+    if @egg_number <= 2 {
+      @round.specimen.weather == :fair
+    } else {
+      @round.specimen.weather == last.shifted(shift) and @round.specimen.weather != last
+    }
   }
 
   claim identical(@collection, old @collection)
 
   if @round.named is none { return }
-  @round = Round(deal(draws, @collection))
   @egg_number += 1
+  weather = if @egg_number <= fair_eggs {
+    Weather.fair
+  } else {
+    @round.specimen.weather.shifted(shift)
+  }
+
+  @round = Round(deal(draws, @collection), weather: weather)
 }
 
 // The first of these random draws that isn't collected yet, or else the last of them. That makes

@@ -19,31 +19,58 @@ test "a guess isn't collected, whether it's right or wrong" {
 
 test "the next egg is whole, and is a new species if one was drawn" {
   var journal = with_bone_chimes_identified()
-  journal.find_egg([:ossea, :avari, :ignea])
+  journal.find_egg([:ossea, :avari, :ignea], 1)
   expect journal.round == Round(:avari) and journal.egg_number == 2
 }
 
 test "a collected species can come up again" {
   var journal = with_bone_chimes_identified()
-  journal.find_egg([:ossea, :ossea])
+  journal.find_egg([:ossea, :ossea], 1)
   expect journal.round == Round(:ossea)
 }
 
 test "a damaged egg can't be swapped for a fresh one before it's named" {
   var journal = Journal(:ossea)
   journal.run(:stain)
-  journal.find_egg([:ossea])
+  journal.find_egg([:ossea], 1)
   expect journal.round.specimen.tests == [:stain] and journal.egg_number == 1
 }
 
 test "a save that's a whole egg ahead still gives way to a backup with a species that it lacks" {
   var other = Journal(:ossea)
   other.name(:ossea)
-  other.find_egg([:avari])
+  other.find_egg([:avari], 1)
   expect other.or_backup(with_bone_chimes_identified()) == with_bone_chimes_identified()
 }
 
 test "the egg that replaces a lost one is a new species if one was drawn" {
   remains = Remains { egg_number: 9, collection: Set.of([Species.ossea]) }
   expect Journal.after(:egg(remains), [:ossea, :avari, :ignea]).round == Round(:avari)
+}
+
+fn go_on(edit journal: Journal, shift: Shift) -> Weather {
+  journal.name(:ossea)
+  journal.find_egg([:ossea], shift)
+  journal.round.specimen.weather
+}
+
+test "the second egg is fair, and after that the weather changes with each egg" (
+  first: Shift,
+  shifts: List<Shift>,
+) {
+  var journal = Journal(:ossea)
+  expect go_on(edit journal, first) == :fair
+  for shift in shifts {
+    last = journal.round.specimen.weather
+    expect go_on(edit journal, shift) != last and journal.round.specimen.living_portions() == 8
+  }
+}
+
+test "a save with the same egg in other weather gives way to the backup" {
+  var backup = Journal(:ossea)
+  _ = go_on(edit backup, 1)
+  var other = copy backup
+  expect go_on(edit backup, 1) == :sun and go_on(edit other, 2) == :frost
+  other.run(:warm)
+  expect other.or_backup(backup) == backup
 }
