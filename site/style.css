@@ -42,3 +42,9 @@ dialog.leaf::backdrop { background: #060b0ab8; }
 .is-green { --pale: #cdf5a8; --rich: #45b95a; --deep: #14532a; }
 .is-violet { --pale: #dfc4ff; --rich: #9a5cf0; --deep: #42207e; }
 .is-bleached { --pale: #f1f3f4; --rich: #b4bbc0; --deep: #596168; }
+
+/* Each weather's own color, and what it does to an egg's skin. */
+.in-fair { --weather: #bfdca4; --skin: #cfc0a5; }
+.in-sun { --weather: #ffd75e; --skin: #fbfaf5; }
+.in-frost { --weather: #b5e0f7; --skin: #b9c9d2; }
+.in-wind { --weather: #d3c8ee; --skin: #bfae94; }

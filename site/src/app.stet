@@ -53,7 +53,7 @@ view Story() {
     if game.notes.last() is some(note) {
       {words.observation(note)}
     } else {
-      "A rubbery egg has appeared in the garden. Test it until the guide has one name left, but mind the order: what’s spoiled stays spoiled."
+      "{words.opening(game.weather)} Test it until one name is left, but mind the order: what’s spoiled stays spoiled."
     }
   </p>
 }

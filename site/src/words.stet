@@ -6,6 +6,14 @@ import ./rules/round { Ending }
 import ./rules/species { Species }
 import ./rules/specimen { Refusal, Specimen, Spoiler, portion_count }
 import ./rules/traits { Reading, Trait }
+import ./rules/weather { Weather }
+
+pub table opening(weather: Weather) -> Str {
+  :fair => "A rubbery egg has appeared in the garden, unspoiled by the weather."
+  :sun => "A rubbery egg has appeared, and the sun has bleached out its color."
+  :frost => "A rubbery egg has appeared, and the frost has made it too hard to stain."
+  :wind => "The wind has blown away this egg’s scent, and changed two prices."
+}
 
 pub fn observation(note: Reading) -> Text {
   match note {

@@ -49,7 +49,7 @@ li.used { border: 1px dashed #62756d; background: none; color: var(--mist); }
 
 .name { display: flex; align-items: center; gap: 0.4rem; font: 700 1rem/1.3 var(--font-heading); }
 .about { display: flex; flex: 1; flex-direction: column; font-size: 0.8rem; line-height: 1.45; }
-.has-new-price .terms { text-decoration: underline wavy var(--gold); text-underline-offset: 2px; }
+.has-new-price .terms { text-decoration: underline 2px var(--gold); text-underline-offset: 3px; }
 .repriced { position: absolute; top: -0.45rem; right: 0.5rem; padding: 0 0.4rem; border-radius: 4px; background: var(--gold); color: var(--night); font-size: 0.7rem; font-weight: 700; line-height: 1.35; }
 .risk { margin-bottom: 0.3rem; color: var(--alarm); }
 .harmless { color: var(--mist); }

@@ -16,7 +16,7 @@ pub view Egg() {
   live dye = game.round.note_on(:stain)
   live tint: Literal = @dye?.word() else game.round.note_on(:color)?.word() else "unknown"
 
-  <g class="egg is-{@tint}">
+  <g class="egg is-{@tint}" class.windblown={game.weather == :wind}>
     if on_show(:glow) == some(:glow(:haloed)) {
       <circle class="halo" cy="-75" r="165" fill="url(#halo)"/>
     }
@@ -24,7 +24,27 @@ pub view Egg() {
       <Segment portion={portion} used_by={used_by} is_dyed={@dye is not none}/>
     }
     <Roundness/>
+    <Weathering/>
   </g>
+}
+
+// Cracks from the sun, rime from the frost, or the dust and leaves that the wind has stuck to it.
+view Weathering() {
+  match game.weather {
+    :fair => {}
+    :sun => <path
+      class="cracks"
+      d="M-4-170l-7 15l6 9l-9 16m3-25l-13 5M22-163l1 14l11 8l-1 13m-10-21l-8 8M-42-143l5 11l-7 12"
+    />
+    :frost => <path
+      class="rime"
+      d="M0-174C30-174 50-150 60-124l-8-7l-3 17l-7-23l-8 5l-5 25l-6-29l-9 2l-5 15l-6-17l-9 3l-5 27l-6-27l-8-2l-5 17l-5-18l-8 5l-4 19l-4-17l-9 5C-50-150-30-174 0-174Z"
+    />
+    :wind => {
+      <path class="dust" d="M-56-128q20-8 44-6M-68-96q26-6 52-3M-73-62q18-2 34 2M-68-30q26 8 50 6"/>
+      <path class="stuck-leaf" d="M-70-104q4-24 28-26q0 24-28 26ZM-76-44q12-18 32-9q-12 19-32 9Z"/>
+    }
+  }
 }
 
 view Segment(portion: Int, used_by: Test?, is_dyed: Bool) {

@@ -13,7 +13,7 @@
 .sheen { fill: #fff; fill-opacity: 0.16; }
 .inner .sheen { fill-opacity: 0.34; }
 .speckles { stroke: var(--glow); stroke-linecap: round; }
-.is-ivory .speckles { stroke: #19c9a0; }
+.is-ivory .speckles, .is-bleached .speckles { stroke: #19c9a0; }
 
 /* A gradient stops working if its svg isn't displayed, so this one is only shrunk. */
 .pigments { position: absolute; width: 0; height: 0; }

@@ -18,13 +18,16 @@ pub view Garden() {
   live width = mix(540.0, 400.0, @zoom)
 
   <svg
-    class="garden"
+    class="garden in-{game.weather.name}"
     id="garden"
     viewBox="{-@width / 2.0} -272 {@width} 320"
     role="img"
     aria-label="{@subject} in the garden, with {@specimen.living_portions()} living portions"
   >
-    <Backdrop is_night={@specimen.tests.has(:short_wait) or @answer is not none}/>
+    <Backdrop
+      weather={game.weather}
+      is_night={@specimen.tests.has(:short_wait) or @answer is not none}
+    />
     for test in @specimen.tests { <Leavings test={test}/> }
     if @answer is some(species) {
       <Hatchling species={species} specimen={@specimen}/>

@@ -1,6 +1,7 @@
 import test_tabs { css }
 import ../drawing/shapes
 import ../helpers { open_egg }
+import ../rules/weather { Weather }
 
 with test_tabs
 
@@ -41,4 +42,30 @@ test "pointing at a test marks the living segments that it would take" {
   tab = open_egg(:cometes, clicks: ["Warm it"])
   tab.hover("Slice deeply")
   expect tab.count(css(".egg .at-stake")) == 2 and tab.count(css(".egg .living.at-stake")) == 2
+}
+
+// Only this weather draws these, in the garden and on the egg.
+table signs(weather: Weather) -> (Str, Str) {
+  :fair  => (".backdrop.in-fair", ".in-fair .egg")
+  :sun   => (".backdrop .sun", ".egg .cracks")
+  :frost => (".backdrop .flake", ".egg .rime")
+  :wind  => (".backdrop .gust", ".egg.windblown .stuck-leaf")
+}
+
+test "the weather is named, and the garden and the egg show it and no other" {
+  (weather, name, deed) = each(
+    (Weather.fair, "Weather: Fair", "unspoiled by the weather."),
+    (Weather.sun, "Weather: Sun", "the sun has bleached out its color."),
+    (Weather.frost, "Weather: Frost", "the frost has made it too hard to stain."),
+    (Weather.wind, "Weather: Wind", "The wind has blown away this egg’s scent"),
+  )
+  tab = open_egg(:cometes, weather: weather)
+  expect tab.is_visible(name) and tab.has_text(css(".story"), deed)
+  expect tab.count(css(".egg.is-unknown .living")) == 8
+    and tab.is_visible("40 of 40 still possible")
+  for other in Weather.all {
+    (in_garden, on_egg) = signs(other)
+    expect (tab.count(css(in_garden)) > 0) == (other == weather)
+    expect (tab.count(css(on_egg)) > 0) == (other == weather)
+  }
 }

@@ -1,7 +1,7 @@
 .trembling { animation: tremble 0.16s infinite; }
 
-.peel { fill: #cfc0a5; stroke: #5b4e38; stroke-width: 1.5; stroke-linejoin: round; }
-.dyed .peel { fill: color-mix(in srgb, var(--rich) 55%, #cfc0a5); }
+.peel { fill: var(--skin); stroke: #5b4e38; stroke-width: 1.5; stroke-linejoin: round; }
+.dyed .peel { fill: color-mix(in srgb, var(--rich) 55%, var(--skin)); }
 .hatchling .withered { fill: #6b5c42; }
 
 .hatchling :global(.arm) { animation: sway 3.4s ease-in-out infinite alternate; }

@@ -1,7 +1,8 @@
 header { display: flex; flex-wrap: wrap; align-items: center; gap: 0.3rem 0.5rem; padding: 0.7rem 0; }
 h1 { flex: 1 1 18rem; margin: 0; font-size: 1.8rem; font-weight: 400; }
 h1 em { color: var(--gold); }
-.egg-number { margin-right: auto; padding-right: 0.4rem; color: var(--mist); font: italic 1rem var(--font-heading); }
+.egg-number, .weather { padding-right: 0.4rem; color: var(--mist); font: italic 1rem var(--font-heading); }
+.weather { display: flex; align-items: center; gap: 0.3rem; margin-right: auto; color: var(--weather); }
 
 .top { display: flex; align-items: center; justify-content: space-between; }
 h2 { margin: 0; font-size: 1.6rem; }

@@ -5,6 +5,7 @@ import ../game
 import ../rules/species { Species }
 import ../rules/specimen { portion_count, portions_to_hatch }
 import ./fungus { Plate }
+import ./symbols { WeatherIcon }
 
 type Topic = rules | collection
 
@@ -14,6 +15,9 @@ pub view Masthead() {
   <header>
     <h1>"One Egg, " <em>"Forty Fungi"</em></h1>
     <span class="egg-number">"Egg no. {game.egg_number}"</span>
+    <span class="weather in-{game.weather.name}">
+      <WeatherIcon weather={game.weather}/>"Weather: {game.weather.label}"
+    </span>
     <button class="quiet" on.click={@open = :collection}>
       <Icon name={icons.sprout}/>"Collected: {game.collection.size}"
     </button>

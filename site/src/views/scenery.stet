@@ -2,10 +2,13 @@
 // file only scatter things, in a way that's the same on every visit.
 import ../drawing/geometry { Pose, Tube, walk }
 import ../rules/specimen { Test }
+import ../rules/weather { Weather }
 
-pub view Backdrop(is_night: Bool) {
-  <g class="backdrop" class.night={is_night}>
-    <Sky/>
+pub view Backdrop(weather: Weather, is_night: Bool) {
+  live lean = if weather == :wind { 0.55 } else { 0.0 }
+
+  <g class="backdrop in-{weather.name}" class.night={is_night}>
+    <Sky has_sun={weather == :sun}/>
     for picket in -11..=11 {
       <path
         class="fence"
@@ -15,8 +18,8 @@ pub view Backdrop(is_night: Bool) {
     for bush in -5..=5 {
       <circle class="hedge" cx={bush * 56} cy="0" r={40 + (bush + 5) * 13 % 22}/>
     }
-    <Fern x={-262.0} bend={1.0}/>
-    <Fern x={268.0} bend={-0.85}/>
+    <Fern x={-262.0} bend={1.0} lean={@lean}/>
+    <Fern x={268.0} bend={-0.85} lean={@lean}/>
     <ellipse class="moss" cy="62" rx="370" ry="74"/>
     for tuft in 1..=30 {
       <path
@@ -25,16 +28,41 @@ pub view Backdrop(is_night: Bool) {
       />
     }
     <ellipse class="shadow" cy="13" rx="70" ry="9"/>
+    if weather == :frost { <Flakes/> }
+    if weather == :wind { <Gusts/> }
   </g>
 }
 
-view Sky() {
+view Flakes() {
+  for flake in 1..=22 {
+    <path
+      class="flake"
+      d="M{flake * 131 % 540 - 270} {flake * flake * 53 % 300 - 262}m0-4l2 4l-2 4l-2-4Z"
+    />
+  }
+}
+
+view Gusts() {
+  for gust in 1..=7 {
+    <g transform="translate({gust * 197 % 460 - 270} {gust * 31 - 272})">
+      <g class="gust" style.animation-delay="{-700 * gust}ms">
+        <path class="air" d="M0 0q30-7 60 0t50-4c12-9-2-22-10-11M14 9q24-5 48 0"/>
+        <path class="blown-leaf" d="M74 12q6-12 20-8q-6 13-20 8Z"/>
+      </g>
+    </g>
+  }
+}
+
+view Sky(has_sun: Bool) {
   <linearGradient id="evening" x2="0" y2="1">
-    <stop offset="0" stop-color="#39616a"/>
-    <stop offset="0.45" stop-color="#93a17f"/>
-    <stop offset="0.7" stop-color="#efc27e"/>
+    <stop offset="0" class="zenith"/>
+    <stop offset="0.45" class="haze"/>
+    <stop offset="0.7" class="horizon"/>
   </linearGradient>
   <rect x="-280" y="-280" width="560" height="330" fill="url(#evening)"/>
+  if has_sun {
+    for radius in [30, 44, 64, 92] { <circle class="sun" cx="-168" cy="-212" r={radius}/> }
+  }
   <g class="night-sky">
     <rect x="-280" y="-280" width="560" height="330" fill="#0d1626"/>
     for star in 1..=36 {
@@ -48,11 +76,11 @@ view Sky() {
   </g>
 }
 
-view Fern(x: F64, bend: F64) {
+view Fern(x: F64, bend: F64, lean: F64) {
   for frond in 0..3 {
     tilt = 0.42 * F64(frond) - 0.2
     length = 190.0 - 22.0 * F64(frond)
-    curve = walk(Pose { x, y: 20.0 }, length, 18, along => bend * (tilt + along * along))
+    curve = walk(Pose { x, y: 20.0 }, length, 18, along => bend * (tilt + along * along) + lean * (0.4 + along))
     <g class="fern">
       <path d={Tube { curve, from_radius: 2.0, to_radius: 0.5 }.outline()}/>
       for index, pose in curve key index {

@@ -1,6 +1,8 @@
-// A small picture for each reading, which is the same wherever that reading appears.
+// A small picture for each reading and each weather, which is the same wherever it appears.
+import icons { Icon }
 import ../drawing/shapes
 import ../rules/traits { Reading }
+import ../rules/weather { Weather }
 
 pub view Labeled(reading: Reading) {
   <span class="labeled">
@@ -28,4 +30,13 @@ pub view Symbol(reading: Reading) {
       }
     }
   </g>
+}
+
+pub view WeatherIcon(weather: Weather) {
+  match weather {
+    :fair => <Icon name={icons.cloud}/>
+    :sun => <Icon name={icons.sun}/>
+    :frost => <Icon name={icons.snowflake}/>
+    :wind => <Icon name={icons.wind}/>
+  }
 }
