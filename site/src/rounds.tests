@@ -33,6 +33,7 @@ test "Ghost Lantern in sun is identified, and grows up dyed" {
     "Yours grew from 4 of its 8 portions. It lost its color to the sun. It lost its glow to the dye.",
   ]
   expect tab.count(css(".hatchling .flesh[fill='url(#flesh-blue)']")) == 8
+  expect tab.count(css(".lesson")) == 0
 }
 
 test "Bone Chimes in wind is identified by four tests" {
@@ -58,6 +59,9 @@ test "Bone Chimes in wind runs out of portions, and is guessed" {
   expect tab.texts(css("#deep_slice .excuse")) == ["Too few portions to spare"]
   name_egg(tab, "Bone Chimes")
   expect tab.texts(css(".outcome")) == ["A lucky guess, from 2 that fit."]
+  expect tab.texts(css(".lesson")) == [
+    "You could have been sure until “Wait till dark”. The mycologist would have chosen “Slice deeply”.",
+  ]
 }
 
 test "Miser's Purse in frost is misnamed, and the mycologist's route is for frost" {
@@ -69,21 +73,36 @@ test "Miser's Purse in frost is misnamed, and the mycologist's route is for fros
   name_egg(tab, "Toffee Tears")
   expect tab.texts(css(".damage"))
     == ["Yours grew from 4 of its 8 portions. It lost its scent to the thin slice."]
+  expect tab.texts(css(".lesson")) == [
+    "You could have been sure until “Slice thinly”. The mycologist would have chosen “Warm it”.",
+  ]
   expect tab.texts(css(".routes div:last-child :is(dt, .step)"))
     == ["The mycologist kept 4 portions", "Warm it → 13", "Slice thinly → 4", "Wait three days → 1"]
 }
 
-test "Brass Fishhook in sun grows up bleached" {
+test "Brass Fishhook in sun is made sure again by its second note, and grows up bleached" {
   tab = open_egg(:hamata, weather: :sun)
   expect left_after(tab, "Wait three days") == 8
   expect left_after(tab, "Wait till dark") == 2
   expect left_after(tab, "Warm it") == 2
   name_egg(tab, "Brass Fishhook")
+  expect tab.texts(css(".lesson")) == [
+    "You could have been sure until “Warm it”. The mycologist would have chosen “Slice deeply”.",
+  ]
   expect tab.texts(css(".damage"))
     == ["Yours grew from 4 of its 8 portions. It lost its color to the sun."]
   expect tab.count(css(".hatchling .flesh[fill='url(#flesh-bleached)']")) == 8
   expect tab.count(css("#flesh-bleached")) == 1 and tab.count(css(".garden .is-amber")) == 0
   expect tab.texts(css(".verdict figcaption")) == ["If left untouched, and in the shade"]
+}
+
+test "Miser's Purse in fair weather is named while it could still have been made sure" {
+  tab = open_egg(:avari, clicks: ["Slice thinly"])
+  name_egg(tab, "Miser's Purse")
+  expect tab.texts(css(".outcome, .lesson")) == [
+    "A lucky guess, from 10 that fit.",
+    "You could still have been sure. The mycologist would have chosen “Wait till dark”.",
+  ]
 }
 
 test "an untouched egg has no scent in wind, and has it in frost" {

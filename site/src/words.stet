@@ -1,6 +1,6 @@
 // The sentences that the page builds from the state of a round.
 import ./rules/guide
-import ./rules/key { Advice }
+import ./rules/key { Advice, Chance }
 import ./rules/loss { Loss }
 import ./rules/round { Ending }
 import ./rules/species { Species }
@@ -94,6 +94,15 @@ pub fn hint(advice: Advice) -> Text {
   }
 
   "“{advice.test.label}. {prospect}”"
+}
+
+pub fn lesson(chance: Chance) -> Text {
+  missed = match chance.taken {
+    some(test) => "You could have been sure until “{test.label}”."
+    none => "You could still have been sure."
+  }
+
+  "{missed} The mycologist would have chosen “{chance.advised.label}”."
 }
 
 pub table apology(loss: Loss) -> Str {

@@ -47,6 +47,33 @@ pub fn advice_for(round: Round) -> Advice? {
   advise(round.specimen, round.candidates())
 }
 
+// A point at which the key promised one name. `taken` is the test that the player ran next, and is
+// none if the name came next.
+pub data Chance { advised: Test, taken: Test? }
+
+// The last such point in a round that ended with a guess. A lucky note can bring certainty back, so
+// it needn't be where the player first went wrong.
+pub fn last_chance(played: Round) -> Chance? {
+  if played.candidates().size == 1 { return none }
+  tests = played.specimen.tests
+
+  // Any species that fits all the notes gives the same ones again.
+  var replay = Round(played.candidates()[0], weather: played.specimen.weather)
+  var chance: Chance? = none
+  for done in 0..=tests.size {
+    taken = tests.get(done)
+    if advice_for(replay) is some(advice) and advice.outlook.in_doubt == 0 {
+      chance = Chance { advised: advice.test, taken }
+    }
+
+    if taken is some(test) {
+      replay.run(test) catch _ { panic("it has been run before") }
+    }
+  }
+
+  chance
+}
+
 // An egg of this species, after all the tests that the key advises.
 pub fn follow(species: Species, weather: Weather) -> Round {
   var round = Round(species, weather: weather)

@@ -78,6 +78,40 @@ fn check_positions_from(tests: List<Test>, among: [Species], weather: Weather) {
   }
 }
 
+test "after any guess, the last chance is the last point from which the best play is certain" {
+  set_time_limit(120s)
+  check_chances_from([], Species.all, each_weather(), none)
+}
+
+// `earlier` is the last chance before the latest of these tests.
+fn check_chances_from(tests: List<Test>, among: [Species], weather: Weather, earlier: Chance?) {
+  specimen = specimen_after(tests, weather: weather)
+  round = round_after(among[among.size - 1], tests, weather: weather)
+  is_certain = among.size > 1 and best_play(specimen, among).in_doubt == 0
+  now = if is_certain {
+    advice_for(round).map(advice => Chance { advised: advice.test, taken: none })
+  } else {
+    none
+  }
+
+  found = last_chance(round)
+  if among.size == 1 {
+    expect found is none
+  } else {
+    expect found == if is_certain { now } else { earlier }
+
+    // Every guess gets a lesson, and it never blames a player for doing as it advises.
+    expect found is some(chance) and chance.taken != chance.advised
+  }
+
+  for test in specimen.possible_tests() {
+    latest = now.map(chance => Chance { ..chance, taken: test }) else earlier
+    for left in results_of(test, among) {
+      check_chances_from(tests + [test], left, weather, latest)
+    }
+  }
+}
+
 // A slow model of the key, which also tries stopping early, and tests that tell nothing apart.
 fn best_play(specimen: Specimen, among: [Species]) -> Outlook {
   var best = Outlook { in_doubt: if among.size > 1 { among.size } else { 0 }, portions_used: 0 }

@@ -17,6 +17,7 @@ h2 { font-size: 1.7rem; outline: none; }
 .mistaken .outcome { color: var(--red-ink); }
 .lore { margin-bottom: 0.4rem; font: italic 1rem/1.3 var(--font-heading); }
 .damage, .reminder { color: var(--faded-ink); font-size: 0.85rem; }
+.lesson { color: var(--red-ink); font: italic 1rem/1.3 var(--font-heading); }
 footer { display: grid; grid-column: 1 / -1; gap: 0.6rem; }
 
 dl { display: grid; grid-template-columns: 1fr 1fr; gap: 0.75rem; margin: 0; padding-top: 0.5rem; border-top: 1px solid #d6caab; font-size: 0.8rem; }
