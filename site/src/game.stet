@@ -7,7 +7,7 @@ import ./rules/journal { Journal, Move }
 import ./rules/loss { Loss, loss_in }
 import ./rules/species { Species }
 import ./rules/specimen { Test, portion_count }
-import ./rules/weather { Shift }
+import ./rules/weather { Shift, Weather }
 
 // More draws make a species that isn't collected yet more likely to be dealt.
 const draws_per_egg = 4
@@ -37,6 +37,7 @@ pub live lacks_backup = @has_backup_failed and @saved.found is not none and not 
 
 pub live egg_number = @saved.value.egg_number
 pub live collection = @saved.value.collection
+pub live mark_count = Species.all.sum(species => marks_of(species).size)
 pub live round = @saved.value.round.disguised()
 pub live weather = @round.specimen.weather
 pub live notes = @round.notes()
@@ -82,6 +83,8 @@ live first_living = portion_count - @round.specimen.living_portions()
 live stake = if @considered is some(test) { @round.specimen.cost(test) } else { 0 }
 
 pub live at_stake: List<Int> = List.filled_by(@stake, index => @first_living + index)
+
+pub fn marks_of(species: Species) -> List<Weather> { @saved.value.marks_of(species) }
 
 fn random_species() -> Species { Species.all[Random.below(Species.all.size)] }
 

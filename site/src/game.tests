@@ -1,7 +1,7 @@
 import json
 import random
 import test_tabs { BrowserTab, css, open_tab, wait }
-import ./helpers { name_egg, open_egg, open_save, replace_game }
+import ./helpers { earned_marks, name_egg, open_egg, open_save, replace_game }
 import ./rules/helpers as rule_helpers { round_after }
 import ./rules/weather { Weather }
 
@@ -299,6 +299,7 @@ test "neither a crash nor an older save changes the game, whenever they come" {
     expect saved_journal(tab) == played
     expect tab.texts(css(".egg-number")) == ["Egg no. {played.egg_number}"]
     expect tab.is_visible("Collected: {played.collection.size}")
+    expect tab.is_visible("Weather: {played.round.specimen.weather.label}")
   }
 }
 
@@ -455,4 +456,72 @@ test "once an egg has been shown, no reload, crash, older save or other tab chan
   }
 
   expect after_crash(tab, before).texts(css(".excuse")) == shown
+}
+
+test "a game from before there was weather carries on with a fair egg and fair marks" {
+  set_time_limit(120s)
+  older = `{"egg_number":7,"collection":["ossea"],"round":{"species":"submersa","specimen":{"tests":["thin_slice"]}}}`
+  is_only_backed_up = each(false, true)
+  tab = open_save(if is_only_backed_up { none } else { some(older) })
+  if is_only_backed_up {
+    tab.store_file("journal", older)
+    tab.reload()
+  }
+
+  expect tab.texts(css(".egg-number, .weather, .portions strong"))
+    == ["Egg no. 7", "Weather: Fair", "4 portions to spare"]
+  expect tab.is_visible("Weather marks: 1 of 160")
+  tab.click("Slice deeply")
+  name_egg(tab, "Drowned Bride")
+  expect tab.is_visible("Weather marks: 2 of 160") and earned_marks(tab) == ["fair", "fair"]
+
+  tab.click("Find another egg")
+  eighth = tab.texts(css(".egg-number, .weather"))
+  expect eighth[0] == "Egg no. 8"
+    and eighth[1] is "Weather: Sun" | "Weather: Frost" | "Weather: Wind"
+  tab.reload()
+  expect tab.texts(css(".egg-number, .weather")) == eighth
+  expect open_tab("/").texts(css(".egg-number, .weather")) == eighth
+}
+
+const frosted_ninth = `{"egg_number":9,"collection":["ossea"],"round":{"species":"ossea","specimen":{"tests":[],"weather":"frost"}}}`
+
+// Returns the tab, and the save from just before the name.
+fn earn_frost_mark() -> (BrowserTab, Text?) {
+  tab = open_save(frosted_ninth)
+  for label in ["Warm it", "Slice thinly", "Slice deeply"] { tab.click(label) }
+  unnamed = tab.stored(:local, "journal")
+  name_egg(tab, "Bone Chimes")
+  (tab, unnamed)
+}
+
+fn has_fair_and_frost_marks(tab: BrowserTab) -> Bool {
+  tab.is_visible("Collected: 1")
+    and tab.is_visible("Weather marks: 2 of 160")
+    and earned_marks(tab) == ["fair", "frost"]
+}
+
+test "a second mark for one species is counted, and outlasts a crash" {
+  (tab, unnamed) = earn_frost_mark()
+  expect has_fair_and_frost_marks(tab)
+  expect has_fair_and_frost_marks(after_crash(tab, unnamed))
+}
+
+test "marks outlast an egg that's unreadable in both copies, and the next egg is fair" {
+  set_time_limit(120s)
+  (tab, unnamed) = earn_frost_mark()
+  named = tab.stored(:local, "journal")
+  tab.store_file("journal", with_bad_egg(named))
+
+  // A crash may have put back the save from before the name, as well.
+  next = after_crash(tab, with_bad_egg(each(named, unnamed)))
+  expect next.texts(css(".egg-number, .weather")) == ["Egg no. 10", "Weather: Fair"]
+  expect has_fair_and_frost_marks(next)
+  next.click("Stain it")
+  next.reload()
+  expect next.is_visible("Weather: Fair") and has_fair_and_frost_marks(next)
+}
+
+fn with_bad_egg(save: Text?) -> Text {
+  (save else panic("nothing is saved")).replace(`"warm"`, `"boil"`)
 }

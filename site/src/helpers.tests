@@ -29,6 +29,16 @@ pub fn replace_game(tab: BrowserTab, text: Str, is_heard: Bool = true) {
 
 pub fn look_up(tab: BrowserTab, title: Str) { tab.click(css(".entry .title", text: title)) }
 
+// The marks that the collection shows as earned, for all species together.
+pub fn earned_marks(tab: BrowserTab) -> List<Text> {
+  tab.click(css("header button:has(svg)"))
+  earned = Weather.all.flat_map(weather => List.filled(tab.count(css(".collected [aria-label='{weather.label} mark earned']")), Text(weather.name)))
+  expect tab.count(css(".collection .earned")) == earned.size
+  expect tab.count(css(".collection [aria-label$='mark missing']")) == 160 - earned.size
+  tab.click("Close")
+  earned
+}
+
 pub fn name_egg(tab: BrowserTab, title: Str) {
   look_up(tab, title)
   tab.click("Commit to this name")

@@ -1,6 +1,6 @@
 // Whole rounds in each weather, as the owner described them.
 import test_tabs { BrowserTab, css }
-import ./helpers { name_egg, open_egg }
+import ./helpers { earned_marks, name_egg, open_egg }
 import ./rules/weather { Weather }
 
 with test_tabs
@@ -33,7 +33,7 @@ test "Ghost Lantern in sun is identified, and grows up dyed" {
     "Yours grew from 4 of its 8 portions. It lost its color to the sun. It lost its glow to the dye.",
   ]
   expect tab.count(css(".hatchling .flesh[fill='url(#flesh-blue)']")) == 8
-  expect tab.count(css(".lesson")) == 0
+  expect tab.count(css(".lesson")) == 0 and earned_marks(tab) == ["sun"]
 }
 
 test "Bone Chimes in wind is identified by four tests" {
@@ -59,6 +59,7 @@ test "Bone Chimes in wind runs out of portions, and is guessed" {
   expect tab.texts(css("#deep_slice .excuse")) == ["Too few portions to spare"]
   name_egg(tab, "Bone Chimes")
   expect tab.texts(css(".outcome")) == ["A lucky guess, from 2 that fit."]
+  expect earned_marks(tab).is_empty()
   expect tab.texts(css(".lesson")) == [
     "You could have been sure until “Wait till dark”. The mycologist would have chosen “Slice deeply”.",
   ]

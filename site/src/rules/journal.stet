@@ -1,4 +1,5 @@
-// All that's kept between visits: the current egg, and the species that have been identified.
+// All that's kept between visits: the current egg, the species that have been identified, and the
+// weathers that they were identified in.
 import json { Json }
 import ./loss { Loss }
 import ./round { Round }
@@ -13,11 +14,14 @@ pub type Journal {
   pub readonly round: Round,
   pub readonly egg_number: Int,
   pub readonly collection: Set<Species>,
+  // A species that was collected before there was weather has no entry, so ask `has_mark`.
+  marks: Map<Species, List<Weather>> = Map(),
 }
   // These hold for every move, even one that's added later.
   claim every method {
     @keeps_the_egg(old self) and @keeps_an_honest_collection(old self) and @follows(old self)
   }
+  claim every method { @keeps_honest_marks(old self) }
 
 pub Journal is Json
 
@@ -39,6 +43,32 @@ pub spec fn Journal.keeps_an_honest_collection(self, earlier: Journal) -> Bool {
     }
 }
 
+// No mark is lost, and a new one is for this egg's species and weather, named beyond doubt.
+pub spec fn Journal.keeps_honest_marks(self, earlier: Journal) -> Bool {
+  every species: Species {
+    every weather: Weather {
+      @has_mark(species, weather) == earlier.has_mark(species, weather)
+        or (@has_mark(species, weather)
+          and species == @round.secret()
+          and weather == @round.specimen.weather
+          and @round.named == species
+          and @round.is_beyond_doubt())
+    }
+  }
+}
+
+pub fn Journal.has_mark(self, species: Species, weather: Weather) -> Bool {
+  if not @collection.has(species) { return false }
+  if @marks.get(species) is some(earned) { earned.has(weather) } else { weather == :fair }
+}
+
+pub fn Journal.marks_of(self, species: Species) -> List<Weather> {
+  claim every weather: Weather { result.has(weather) == @has_mark(species, weather) }
+  claim result.all_distinct(weather => weather)
+
+  Weather.all.filter(weather => @has_mark(species, weather))
+}
+
 pub fn Journal.new(first: Species) -> Journal {
   claim result.round == Round(first) and result.egg_number == 1 and result.collection.is_empty()
 
@@ -53,7 +83,9 @@ pub fn Journal.after(loss: Loss?, draws: [Species]) -> Journal {
   claim result.round == Round(result.round.secret(), weather: :fair)
     and draws.has(result.round.secret())
   claim if loss is some(:egg(remains)) {
-    result.egg_number == remains.egg_number + 1 and identical(result.collection, remains.collection)
+    result.egg_number == remains.egg_number + 1
+      and identical(result.collection, remains.collection)
+      and identical(result.marks, remains.marks)
   } else {
     result.egg_number == 1 and result.collection.is_empty()
   }
@@ -63,12 +95,18 @@ pub fn Journal.after(loss: Loss?, draws: [Species]) -> Journal {
     round: Round(deal(draws, remains.collection)),
     egg_number: remains.egg_number + 1,
     collection: remains.collection,
+    marks: remains.marks,
   }
 }
 
 // Whether this holds all of the earlier journal's play, and perhaps some more.
 pub fn Journal.follows(self, earlier: Journal) -> Bool {
   earlier.collection.all(species => @collection.has(species))
+    and earlier.collection.all(
+      species => Weather.all.all(
+        weather => @has_mark(species, weather) or not earlier.has_mark(species, weather)
+      )
+    )
     and (@egg_number > earlier.egg_number or @has_egg_of(earlier))
 }
 
@@ -92,8 +130,14 @@ pub proof fn play_goes_one_way(first: Journal, second: Journal, third: Journal) 
 pub fn Journal.or_backup(self, backup: Journal) -> Journal {
   claim result == self or (result == backup and not @follows(backup))
 
-  // Whatever the save holds, it takes back no species, and no egg or damage, that's backed up.
+  // Whatever the save holds, it takes back no species, mark, egg or damage that's backed up.
   claim every species in backup.collection { result.collection.has(species) }
+  claim every species: Species {
+    every weather: Weather {
+      if backup.has_mark(species, weather) { result.has_mark(species, weather) }
+    }
+  }
+
   claim result.egg_number >= backup.egg_number
   claim if result.egg_number == backup.egg_number { result.round.continues(backup.round) }
 
@@ -122,7 +166,9 @@ pub fn Journal.play(edit self, move: Move, shown: Journal) {
       }
       :name(name) => if shown.round.named is none {
         @round.named == name
-          and if name == @round.secret() and @round.is_beyond_doubt() { @collection.has(name) }
+          and if name == @round.secret() and @round.is_beyond_doubt() {
+            @collection.has(name) and @has_mark(name, @round.specimen.weather)
+          }
       }
       :find_egg(draws, _) => if shown.round.named is not none {
         @round.named is none and draws.has(@round.secret())
@@ -175,14 +221,18 @@ pub fn Journal.name(edit self, name: Species) {
   // The first name is taken, and is collected if it was earned. A second changes nothing at all.
   claim if old @round.named is none { @round.named == name } else { identical(self, old self) }
   claim if old @round.named is none and name == @round.secret() and @round.is_beyond_doubt() {
-    @collection.has(name)
+    @collection.has(name) and @has_mark(name, @round.specimen.weather)
   }
 
   claim @egg_number == old @egg_number and @round.specimen == old @round.specimen
   claim never panics
 
   @round.name(name) catch _ { return }
-  if @round.ending()?.outcome == some(:identified) { @collection.add(name) }
+  if @round.ending()?.outcome != some(:identified) { return }
+  earned =
+    Weather.all.filter(weather => weather == @round.specimen.weather or @has_mark(name, weather))
+  @marks[name] = earned
+  @collection.add(name)
 }
 
 pub fn Journal.find_egg(edit self, draws: [Species], shift: Shift) {

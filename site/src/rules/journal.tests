@@ -1,3 +1,4 @@
+import ./key
 import ./loss { Remains }
 
 fn with_bone_chimes_identified() -> Journal {
@@ -73,4 +74,42 @@ test "a save with the same egg in other weather gives way to the backup" {
   expect go_on(edit backup, 1) == :sun and go_on(edit other, 2) == :frost
   other.run(:warm)
   expect other.or_backup(backup) == backup
+}
+
+fn identify(edit journal: Journal) {
+  while key.advice_for(journal.round) is some(advice) { journal.run(advice.test) }
+  journal.name(journal.round.candidates()[0])
+}
+
+test "a species has a mark for just the weathers that it was identified in" (
+  eggs: List<(Bool, Bool, Shift)>,
+) {
+  var journal = Journal(:ossea), species = Species.ossea, earned = Set<(Species, Weather)>()
+  for (is_guessed, is_next_avari, shift) in eggs {
+    if is_guessed {
+      journal.name(species)
+    } else {
+      identify(edit journal)
+      earned.add((species, journal.round.specimen.weather))
+    }
+
+    species = if is_next_avari { :avari } else { :ossea }
+    journal.find_egg([species], shift)
+    journal = json.decode<Journal>(json.encode(journal))
+  }
+
+  for one in Species.all {
+    expect journal.marks_of(one) == Weather.all.filter(weather => earned.has((one, weather)))
+  }
+}
+
+test "a save that's a whole egg ahead still gives way to a backup with a mark that it lacks" {
+  var backup = with_bone_chimes_identified()
+  _ = go_on(edit backup, 1)
+  _ = go_on(edit backup, 1)
+  var other = copy backup
+  identify(edit backup)
+  _ = go_on(edit other, 1)
+  expect other.collection == backup.collection and other.egg_number > backup.egg_number
+  expect other.or_backup(backup).marks_of(:ossea) == [:fair, :sun]
 }

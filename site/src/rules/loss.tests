@@ -23,6 +23,12 @@ test "the remains that got furthest are kept, even over a sound copy that's behi
   expect loss_in_either_order(eggless(9), each(sound(8), eggless(8), "")) == egg_lost(9)
 }
 
+test "of two remains of one egg, the one with the last species or mark is kept" {
+  fuller = eggless(9)
+    .replace(`["avari"]`, each(`["avari","ossea"]`, `["avari"],"marks":[["avari",["fair","sun"]]]`))
+  expect loss_in_either_order(eggless(9), fuller) == some(:egg(json.decode<Remains>(fuller)))
+}
+
 test "text that isn't a save, or has no next number, loses the game" {
   expect loss_in([each("", "null", "[]", "\{}", eggless(Int.max_value()))]) == some(:game)
 }

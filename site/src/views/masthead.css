@@ -14,6 +14,12 @@ ol li { margin-top: 0.7rem; }
 .collection .collected { color: var(--ink); font-weight: 700; }
 .gap { display: grid; place-items: center; aspect-ratio: 310 / 290; border: 1px dashed #c4b694; border-radius: 6px; color: #b5a57f; font-size: 1.3rem; }
 
+.legend { display: flex; flex-wrap: wrap; gap: 0.2rem 0.9rem; }
+.legend > span { display: flex; align-items: center; gap: 0.3rem; font-size: 0.9rem; }
+.marks { display: flex; justify-content: center; gap: 1px; margin: 0.2rem 0; }
+.mark { display: grid; place-items: center; width: 1.15rem; aspect-ratio: 1; border: 1px dashed #c4b694; border-radius: 50%; color: #a3946f; font-size: 0.7rem; }
+.mark.earned { border: 1px solid var(--ink); background: var(--weather); color: var(--ink); }
+
 @media (max-width: 600px) {
   .collection { grid-template-columns: repeat(4, minmax(0, 1fr)); }
 }

@@ -4,6 +4,7 @@ import widgets/dialog
 import ../game
 import ../rules/species { Species }
 import ../rules/specimen { portion_count, portions_to_hatch }
+import ../rules/weather { Weather }
 import ./fungus { Plate }
 import ./symbols { WeatherIcon }
 
@@ -21,6 +22,7 @@ pub view Masthead() {
     <button class="quiet" on.click={@open = :collection}>
       <Icon name={icons.sprout}/>"Collected: {game.collection.size}"
     </button>
+    <button class="quiet" on.click={@open = :collection}><MarkTotal/></button>
     <button class="quiet" on.click={@open = :rules}>"How to play"</button>
   </header>
   match @open {
@@ -69,8 +71,21 @@ view Rules() {
   </ol>
 }
 
+view MarkTotal() {
+  "Weather marks: {game.mark_count} of {Species.all.size * Weather.all.size}"
+}
+
 view Collection() {
   <p>"You’ve identified {game.collection.size} of the {Species.all.size} species beyond doubt."</p>
+  <p class="legend">
+    <strong><MarkTotal/></strong>
+    for weather in Weather.all {
+      <span>
+        <span class="mark earned in-{weather.name}"><WeatherIcon weather={weather}/></span>
+        {weather.label}
+      </span>
+    }
+  </p>
   <ul class="collection">
     for species in Species.all {
       <li class.collected={game.collection.has(species)}>
@@ -79,8 +94,24 @@ view Collection() {
         } else {
           <span class="gap" role="img" aria-label="Not collected"><Icon name={icons.egg}/></span>
         }
+        <Marks earned={game.marks_of(species)}/>
         {species.title}
       </li>
     }
   </ul>
+}
+
+view Marks(earned: [Weather]) {
+  <span class="marks">
+    for weather in Weather.all {
+      <span
+        class="mark in-{weather.name}"
+        class.earned={earned.has(weather)}
+        role="img"
+        aria-label="{weather.label} mark {if earned.has(weather) { "earned" } else { "missing" }}"
+      >
+        <WeatherIcon weather={weather}/>
+      </span>
+    }
+  </span>
 }
