@@ -89,6 +89,11 @@ pub fn split(among: [Species], trait: Trait) -> List<Group> {
   claim every species in among { result.any(group => group.reading == species.reading(trait)) }
   claim result.all_distinct(group => group.reading)
 
+  // The results keep one order, whichever species are left.
+  claim every index in 1..result.size {
+    result[index - 1].reading.rank() <= result[index].reading.rank()
+  }
+
   var groups = Map<Reading, List<Species>>()
   for at, species in among {
     invariant every reading, members in groups {
@@ -101,5 +106,7 @@ pub fn split(among: [Species], trait: Trait) -> List<Group> {
     groups.get_or_insert(species.reading(trait), []).push(species)
   }
 
-  groups.map((reading, members) => Group { reading, members })
+  groups
+    .map((reading, members) => Group { reading, members })
+    .sorted_by(group => group.reading.rank())
 }

@@ -41,3 +41,15 @@ pub fn Reading.word(self) -> Literal {
     :tips(tips) => tips.name
   }
 }
+
+// Where this comes among its trait's values, as they're listed above.
+pub fn Reading.rank(self) -> Int {
+  match self {
+    :color(color) => Int(color)
+    :arms(arms) => Int(arms)
+    :stain(stain) => Int(stain)
+    :scent(scent) => Int(scent)
+    :glow(glow) => Int(glow)
+    :tips(tips) => Int(tips)
+  }
+}

@@ -1,4 +1,4 @@
-import test_tabs { css, open_tab }
+import test_tabs { BrowserTab, css, open_tab }
 import ../helpers { open_egg }
 
 with test_tabs
@@ -101,4 +101,20 @@ test "the previews and the egg go by the wind's prices" {
   tab.click("Slice thinly")
   tab.click("Wait three days")
   expect tab.count(css(".egg .thin_slice")) == 2 and tab.count(css(".egg .long_wait")) == 1
+}
+
+test "a bar's results stay in one order, whichever species comes first in the guide" {
+  tab = open_egg(:ossea)
+  expect stain_bar(tab) == ["blue leaves 14", "green leaves 13", "violet leaves 13"]
+  tab.click("Slice thinly")
+  expect stain_bar(tab) == ["blue leaves 6", "green leaves 2", "violet leaves 2"]
+  tab.click("Wait till dark")
+  expect stain_bar(tab) == ["blue leaves 2", "green leaves 2"]
+}
+
+fn stain_bar(tab: BrowserTab) -> List<Text?> {
+  List.filled_by(
+    tab.count(css("#stain .groups > span")),
+    index => tab.attribute(css("#stain .groups > :nth-child({index + 1})"), "aria-label"),
+  )
 }
