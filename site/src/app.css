@@ -14,6 +14,12 @@ main { display: grid; grid-template-columns: minmax(510px, 5fr) minmax(0, 7fr); 
   .outdoors:has(> .story) { position: sticky; top: 0.75rem; }
 }
 
+/* The garden gives up as much height as the verdict needs, down to where its scenery runs out. */
+@media (min-width: 1001px) and (min-height: 600px) {
+  .outdoors:has(> :global(.verdict)) { container-type: inline-size; display: flex; flex-direction: column; max-height: calc(100svh - 4.25rem); }
+  .outdoors:has(> :global(.verdict)) > :global(.garden) { min-height: calc(100cqw * 320 / 680); }
+}
+
 @media (max-width: 1000px) {
   .page { max-width: 720px; padding-inline: 0.75rem; }
   main { grid-template-columns: minmax(0, 1fr); }

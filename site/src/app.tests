@@ -1,5 +1,6 @@
 import test_tabs { BrowserTab, css, open_tab, wait }
-import ./helpers { look_up, open_egg, open_save }
+import ./helpers { look_up, name_egg, open_egg, open_save }
+import ./rules/weather { Weather }
 
 with test_tabs
 
@@ -64,6 +65,38 @@ test "in a window of any shape, the whole garden is in view from the naming to t
     expect is_in_view(tab, "#garden", height) and is_in_view(tab, ".verdict h2", height)
     tab.click("Find another egg")
   }
+}
+
+// These have the most losses, two lines of lore, four tests, a reminder and a lesson.
+test "at 1366×768, the garden and the whole of the longest verdict are in view" {
+  set_time_limit(300s)
+  (weather, third) = each((Weather.sun, "Warm it"), (Weather.wind, "Wait three days"))
+  tab = open_egg(
+    :pyrobola,
+    clicks: ["Wait till dark", "Stain it", third, "Slice deeply"],
+    weather: weather,
+  )
+  tab.resize(1366, 768)
+  tab.set_frame_rate(4)
+  name_egg(tab, "Firework Coral")
+  expect tab.count(css(".reminder, .lesson")) == 2
+  for _ in 0..2 {
+    wait(1s)
+    expect ["#garden", ".verdict", ".verdict button"].all(part => is_in_view(tab, part, 768))
+    tab.reload()
+  }
+
+  tab.resize(1366, 620)
+  expect is_in_view(tab, ".verdict button", 620)
+}
+
+test "at 1366×768, six species are in view with their traits" {
+  set_time_limit(120s)
+  tab = open_egg(:lemurum, clicks: ["Slice thinly", "Stain it"])
+  tab.resize(1366, 768)
+  wait(2s)
+  expect tab.count(css(".possible .entry")) == 6 and tab.count(css(".possible .trait")) == 24
+  expect is_in_view(tab, ".possible", 768)
 }
 
 // A page scrolls by whole pixels, so a box may be a fraction of one over the edge.

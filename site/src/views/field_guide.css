@@ -46,6 +46,9 @@ li { margin: 0; }
 .cross path { fill: none; stroke: var(--red-ink); stroke-width: 4; stroke-linecap: round; stroke-dasharray: 110; }
 .possible .cross path { animation: cross-off 0.4s backwards; }
 
+/* Two rows of large entries have to fit in the window with their traits. */
+.large:has(> :nth-child(4)) :is(.cross, :global(.plate)) { max-height: max(7rem, (100svh - 27rem) / 2); }
+
 @keyframes cross-off { from { stroke-dashoffset: 110; } }
 
 @container (max-width: 560px) {

@@ -9,14 +9,14 @@ pub view Backdrop(weather: Weather, is_night: Bool) {
 
   <g class="backdrop in-{weather.name}" class.night={is_night}>
     <Sky has_sun={weather == :sun}/>
-    for picket in -11..=11 {
+    for picket in -13..=13 {
       <path
         class="fence"
         d="M{picket * 26 - 9} 0V{-88 - picket * picket % 5}l9-11l9 11V0Zm18-66h8v8h-8Z"
       />
     }
-    for bush in -5..=5 {
-      <circle class="hedge" cx={bush * 56} cy="0" r={40 + (bush + 5) * 13 % 22}/>
+    for bush in -6..=6 {
+      <circle class="hedge" cx={bush * 56} cy="0" r={40 + (bush + 27) * 13 % 22}/>
     }
     <Fern x={-262.0} bend={1.0} lean={@lean}/>
     <Fern x={268.0} bend={-0.85} lean={@lean}/>
@@ -59,12 +59,12 @@ view Sky(has_sun: Bool) {
     <stop offset="0.45" class="haze"/>
     <stop offset="0.7" class="horizon"/>
   </linearGradient>
-  <rect x="-280" y="-280" width="560" height="330" fill="url(#evening)"/>
+  <rect x="-350" y="-280" width="700" height="330" fill="url(#evening)"/>
   if has_sun {
     for radius in [30, 44, 64, 92] { <circle class="sun" cx="-168" cy="-212" r={radius}/> }
   }
   <g class="night-sky">
-    <rect x="-280" y="-280" width="560" height="330" fill="#0d1626"/>
+    <rect x="-350" y="-280" width="700" height="330" fill="#0d1626"/>
     for star in 1..=36 {
       <circle
         cx={star * 173 % 540 - 270}

@@ -25,3 +25,8 @@ dl > div { display: block; }
 dt { color: var(--ink); font-weight: 700; }
 dd { display: flex; flex-wrap: wrap; gap: 3px; margin: 0.2rem 0 0; }
 .step { padding: 0 0.4rem; border-radius: 4px; background: #e3d8bc; font-size: 0.75rem; }
+
+/* The button stays in view even if a notice or a short window pushes the verdict down. */
+@media (min-width: 1001px) and (min-height: 600px) {
+  button { position: sticky; bottom: 0.5rem; }
+}
