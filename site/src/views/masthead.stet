@@ -59,6 +59,12 @@ view Rules() {
       "already noted."
     </li>
     <li>
+      <strong>"Mind the weather. "</strong>
+      "From the third egg on, it changes with each egg, and may get there first. Sun spoils the "
+      "color, frost the stain, and wind the scent. In wind, a thin slice takes 2 portions, and "
+      "waiting three days takes only 1. Fair weather spoils nothing."
+    </li>
+    <li>
       <strong>"Study the guide. "</strong>
       "It crosses off each species that a result contradicts. Look for lookalikes among the rest, "
       "and save the test that tells them apart."
@@ -66,7 +72,8 @@ view Rules() {
     <li>
       <strong>"Name it, and watch it hatch. "</strong>
       "You may guess at any time, but you collect a species only if you’ve ruled out all the "
-      "others. With care, that can be done for every egg."
+      "others. That also earns it a mark for the egg’s weather. With care, it can be done for "
+      "every egg, in any weather."
     </li>
   </ol>
 }

@@ -23,6 +23,7 @@ test "a lucky guess isn't collected, and the verdict says so" {
 test "the rules can be read in the middle of a round" {
   tab = open_egg(:submersa, clicks: ["Warm it", "How to play"])
   expect tab.has_text(css("dialog"), "The egg has 8, and needs 3 to hatch.")
+  expect tab.has_text(css("dialog"), "Sun spoils the color, frost the stain, and wind the scent.")
   tab.click("Close")
   expect tab.count(css("dialog")) == 0 and tab.texts(css(".result")) == ["carrion"]
 }
