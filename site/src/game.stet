@@ -15,6 +15,10 @@ const draws_per_egg = 4
 // This names both the save and its backup.
 const save_key = "journal"
 
+// A tab that still has the page from before there was weather strips the weather and the marks
+// from the backup, even if nobody touches it. It doesn't know of this second copy.
+const weather_key = "journal.weather"
+
 // The egg is dealt from these whenever no save can be read, as at first or once it's cleared.
 var spare_draws = random_draws()
 
@@ -110,7 +114,7 @@ action keep_in_step(was_cleared: Bool = false) {
   queue if running
 
   // A game that's been cleared mustn't come back from its backup.
-  is_done = if was_cleared { await write_file(save_key, none) } else { await reconcile() }
+  is_done = if was_cleared { await write_backup(none) } else { await reconcile() }
   @has_backup_failed = not is_done
   @is_loading = false
 }
@@ -118,27 +122,45 @@ action keep_in_step(was_cleared: Bool = false) {
 // Restores the save if it lacks any of the backup's play, and otherwise backs it up. Returns false
 // if the browser won't read or write the backup. One that it won't read is never overwritten.
 fn reconcile() -> Bool {
-  (is_available, text) = await read_backup()
+  (is_available, text) = await read_file(save_key)
   if @is_loading and @saved.found is none {
     @load_loss = loss_in([Storage.get(:local, save_key), text].filter_map(found => found))
   }
 
   if not is_available { return false }
   backup = json.try_decode<Journal>(text else "")
-  if backup is some(kept) and not @saved.value.follows(kept) {
-    @saved.change(journal => journal = journal.or_backup(kept))
+  if backup is some(kept) and kept.lacks_weather() {
+    (true, second) = await read_file(weather_key) else return false
+    restore(json.try_decode<Journal>(second else ""))
+    if @saved.value.or_stripped_backup(kept) != @saved.value {
+      @saved.change(journal => journal = journal.or_stripped_backup(kept))
+    }
+  } else {
+    restore(backup)
   }
 
   latest = @saved.found else return true
   if latest == backup { return true }
   is_damaged = text is not none and backup is none
   if is_damaged and not await write_file("{save_key}.unread", text) { return false }
-  await write_file(save_key, json.encode(latest))
+  await write_backup(json.encode(latest))
 }
 
-// Whether the browser answered, and the text if there's a backup.
-fn read_backup() -> (Bool, Text?) {
-  match await Storage.get_file(save_key) {
+fn restore(backup: Journal?) {
+  if backup is some(kept) and not @saved.value.follows(kept) {
+    @saved.change(journal => journal = journal.or_backup(kept))
+  }
+}
+
+// The second copy goes first, so that it's never from an earlier game than the backup.
+fn write_backup(text: Str?) -> Bool {
+  is_copied = await write_file(weather_key, text)
+  await write_file(save_key, text) and is_copied
+}
+
+// Whether the browser answered, and the text if there's such a file.
+fn read_file(name: Str) -> (Bool, Text?) {
+  match await Storage.get_file(name) {
     :found(file) => {
       bytes = await Files.read_bytes(file)
       (bytes is not none, bytes?.utf8_lossy())

@@ -525,3 +525,60 @@ test "marks outlast an egg that's unreadable in both copies, and the next egg is
 fn with_bad_egg(save: Text?) -> Text {
   (save else panic("nothing is saved")).replace(`"warm"`, `"boil"`)
 }
+
+// What the page from before there was weather writes, for a game that it has read.
+fn stripped(tests: Str, number: Int = 10, collection: Str = `["ossea"]`) -> Text {
+  egg = `{"species":"avari","specimen":{"tests":` + tests + "}}"
+  `{"egg_number":` + "{number}" + `,"collection":` + collection + `,"round":` + egg + "}"
+}
+
+// Egg no. 10 is Miser's Purse in wind, and Bone Chimes has its fair and frost marks.
+fn open_tenth_egg() -> BrowserTab {
+  (tab, _) = earn_frost_mark()
+  _ = move_unheard(tab, [:find_egg([:avari], 1)])
+  tab.reload()
+  tab
+}
+
+test "a tab of the older page changes no weather and loses no mark, whether it's idle or pressed" {
+  set_time_limit(120s)
+  tab = open_tenth_egg()
+  played = saved_journal(tab)
+
+  // Even an idle one backs up each move that it hears of.
+  tab.store_file("journal", stripped("[]"))
+  if each(false, true) {
+    tab.store_file("journal", stripped(`["warm"]`))
+    tab.store(:local, "journal", stripped(`["warm"]`), is_heard: each(true, false))
+  }
+
+  next = after_crash(tab, each(tab.stored(:local, "journal"), some(frosted_ninth)))
+  expect saved_journal(next) == played and backup(next) == played
+  expect next.is_visible("Weather: Wind") and has_fair_and_frost_marks(next)
+}
+
+test "the older page's backup doesn't make an egg fair, even before there's a second copy" {
+  tab = open_save(named_game(9, :fair))
+  dealt = move_unheard(tab, [:find_egg([:avari], 1)])
+  tab.store_file("journal.weather", none)
+  tab.store_file("journal", stripped("[]", collection: "[]"))
+  tab.reload()
+  expect saved_journal(tab) == dealt and tab.is_visible("Weather: Sun")
+}
+
+test "later eggs that were played in the older page are kept, and so are the earlier marks" {
+  tab = open_tenth_egg()
+  later = stripped(`["warm"]`, number: 12, collection: `["ossea","lugens"]`)
+  tab.store_file("journal", later)
+  next = after_crash(tab, later)
+  expect next.texts(css(".egg-number, .weather, .result"))
+    == ["Egg no. 12", "Weather: Fair", "carrion"]
+  expect next.is_visible("Collected: 2") and earned_marks(next) == ["fair", "fair", "frost"]
+}
+
+test "clearing the game clears both copies of its backup" {
+  tab = open_tenth_egg()
+  expect tab.stored_file("journal.weather") is not none
+  tab.store(:local, "journal", none)
+  expect tab.stored_file("journal") is none and tab.stored_file("journal.weather") is none
+}

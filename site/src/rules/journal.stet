@@ -144,6 +144,29 @@ pub fn Journal.or_backup(self, backup: Journal) -> Journal {
   if @follows(backup) { self } else { backup }
 }
 
+// A page from before there was weather leaves any game like this when it saves it or backs it up.
+pub fn Journal.lacks_weather(self) -> Bool {
+  @round.specimen.weather == :fair and @marks.is_empty()
+}
+
+// The game to go on with, when the backup may have been stripped by such a page in another tab.
+pub fn Journal.or_stripped_backup(self, backup: Journal) -> Journal {
+  claim if @lacks_weather() { result == @or_backup(backup) }
+
+  // It takes back no species or mark, and doesn't change this egg's weather or mend it.
+  claim if not @lacks_weather() { result.follows(self) }
+
+  // Later eggs that were played in that tab are kept, with their species.
+  claim if backup.egg_number > @egg_number
+      and @collection.all(species => backup.collection.has(species)) {
+    result.round == backup.round and result.collection == backup.collection
+  }
+
+  if @lacks_weather() { return @or_backup(backup) }
+  mended = Journal { ..backup, marks: copy @marks }
+  if mended.follows(self) { mended } else { copy self }
+}
+
 pub type Move = run(Test) | name(Species) | find_egg(draws: List<Species>, shift: Shift)
 
 // A tab that's behind may show another egg, or less of the evidence. No move can be taken back, so
