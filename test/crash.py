@@ -114,6 +114,15 @@ def a_crash_loses_nothing(url, profile):
         browser.expect("Egg no. 7", "Identified beyond doubt!", "Collected: 2")
         assert not browser.run("window.wasPressed"), "the older egg was offered for testing"
 
+        browser.press("Find another egg")
+        browser.expect("Egg no. 8", "Spoiled by the")
+        weather = browser.run("document.querySelector('.weather').textContent")
+        time.sleep(3)
+
+    with Browser(profile) as browser:
+        browser.visit(url)
+        browser.expect("Egg no. 8", weather, "Weather marks: 2 of 160")
+
 
 def tabs_that_press_at_once_keep_one_game(url, profile):
     with Browser(profile) as browser:

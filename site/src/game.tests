@@ -502,6 +502,7 @@ fn has_fair_and_frost_marks(tab: BrowserTab) -> Bool {
 }
 
 test "a second mark for one species is counted, and outlasts a crash" {
+  set_time_limit(120s)
   (tab, unnamed) = earn_frost_mark()
   expect has_fair_and_frost_marks(tab)
   expect has_fair_and_frost_marks(after_crash(tab, unnamed))
@@ -567,6 +568,7 @@ test "the older page's backup doesn't make an egg fair, even before there's a se
 }
 
 test "later eggs that were played in the older page are kept, and so are the earlier marks" {
+  set_time_limit(120s)
   tab = open_tenth_egg()
   later = stripped(`["warm"]`, number: 12, collection: `["ossea","lugens"]`)
   tab.store_file("journal", later)

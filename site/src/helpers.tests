@@ -32,7 +32,12 @@ pub fn look_up(tab: BrowserTab, title: Str) { tab.click(css(".entry .title", tex
 // The marks that the collection shows as earned, for all species together.
 pub fn earned_marks(tab: BrowserTab) -> List<Text> {
   tab.click(css("header button:has(svg)"))
-  earned = Weather.all.flat_map(weather => List.filled(tab.count(css(".collected [aria-label='{weather.label} mark earned']")), Text(weather.name)))
+  earned = Weather.all.flat_map(
+    weather => List.filled(
+      tab.count(css(".collected [aria-label='{weather.label} mark earned']")),
+      Text(weather.name),
+    )
+  )
   expect tab.count(css(".collection .earned")) == earned.size
   expect tab.count(css(".collection [aria-label$='mark missing']")) == 160 - earned.size
   tab.click("Close")

@@ -9,10 +9,10 @@ import ./rules/traits { Reading, Trait }
 import ./rules/weather { Weather }
 
 pub table opening(weather: Weather) -> Str {
-  :fair => "A rubbery egg has appeared in the garden, unspoiled by the weather."
-  :sun => "A rubbery egg has appeared, and the sun has bleached out its color."
+  :fair  => "A rubbery egg has appeared in the garden, unspoiled by the weather."
+  :sun   => "A rubbery egg has appeared, and the sun has bleached out its color."
   :frost => "A rubbery egg has appeared, and the frost has made it too hard to stain."
-  :wind => "The wind has blown away this egg’s scent, and changed two prices."
+  :wind  => "The wind has blown away this egg’s scent, and changed two prices."
 }
 
 pub fn observation(note: Reading) -> Text {

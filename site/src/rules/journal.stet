@@ -58,6 +58,9 @@ pub spec fn Journal.keeps_honest_marks(self, earlier: Journal) -> Bool {
 }
 
 pub fn Journal.has_mark(self, species: Species, weather: Weather) -> Bool {
+  // In a game from before there was weather, each species that's collected has just its fair mark.
+  claim if @marks.is_empty() { result == (@collection.has(species) and weather == :fair) }
+
   if not @collection.has(species) { return false }
   if @marks.get(species) is some(earned) { earned.has(weather) } else { weather == :fair }
 }

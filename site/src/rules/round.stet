@@ -46,6 +46,11 @@ pub fn Round.notes(self) -> List<Reading> {
   claim result.size == @specimen.tests.size
   claim every index, test in @specimen.tests { result[index] == @species.reading(test.reads) }
 
+  // What the weather spoiled is never read.
+  claim every note in result {
+    (@specimen.weather, note.trait()) is not (:sun, :color) | (:frost, :stain) | (:wind, :scent)
+  }
+
   @specimen.tests.map(test => @species.reading(test.reads))
 }
 

@@ -80,7 +80,12 @@ view Fern(x: F64, bend: F64, lean: F64) {
   for frond in 0..3 {
     tilt = 0.42 * F64(frond) - 0.2
     length = 190.0 - 22.0 * F64(frond)
-    curve = walk(Pose { x, y: 20.0 }, length, 18, along => bend * (tilt + along * along) + lean * (0.4 + along))
+    curve = walk(
+      Pose { x, y: 20.0 },
+      length,
+      18,
+      along => bend * (tilt + along * along) + lean * (0.4 + along),
+    )
     <g class="fern">
       <path d={Tube { curve, from_radius: 2.0, to_radius: 0.5 }.outline()}/>
       for index, pose in curve key index {

@@ -25,7 +25,9 @@ pub view Verdict(ending: Ending) {
       }
     </div>
     <footer>
-      if key.last_chance(game.round) is some(chance) { <p class="lesson">{words.lesson(chance)}</p> }
+      if key.last_chance(game.round) is some(chance) {
+        <p class="lesson">{words.lesson(chance)}</p>
+      }
       <dl class="routes">
         <Route who="You" played={game.round}/>
         <Route who="The mycologist" played={key.follow(ending.answer, game.weather)}/>
