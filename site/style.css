@@ -48,3 +48,4 @@ dialog.leaf::backdrop { background: #060b0ab8; }
 .in-sun { --weather: #ffd75e; --skin: #fbfaf5; }
 .in-frost { --weather: #b5e0f7; --skin: #b9c9d2; }
 .in-wind { --weather: #d3c8ee; --skin: #bfae94; }
+.in-hail { --weather: #8fdccb; --skin: #c4bfae; }

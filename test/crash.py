@@ -121,7 +121,7 @@ def a_crash_loses_nothing(url, profile):
 
     with Browser(profile) as browser:
         browser.visit(url)
-        browser.expect("Egg no. 8", weather, "Weather marks: 2 of 160")
+        browser.expect("Egg no. 8", weather, "Weather marks: 2 of 192")
 
 
 def tabs_that_press_at_once_keep_one_game(url, profile):

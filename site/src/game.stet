@@ -5,7 +5,7 @@ import storage
 import ./hatching
 import ./rules/journal { Journal, Move }
 import ./rules/loss { Loss, loss_in }
-import ./rules/species { Species }
+import ./rules/species { Species, dealt_in }
 import ./rules/specimen { Test, portion_count }
 import ./rules/weather { Shift, Weather }
 
@@ -20,7 +20,7 @@ const save_key = "journal"
 const weather_key = "journal.weather"
 
 // The egg is dealt from these whenever no save can be read, as at first or once it's cleared.
-var spare_draws = random_draws()
+var spare_draws = random_draws(:fair)
 
 // What couldn't be read as the page loaded. It lasts until there's a save that can be.
 pub var load_loss: Loss? = none
@@ -90,11 +90,16 @@ pub live at_stake: List<Int> = List.filled_by(@stake, index => @first_living + i
 
 pub fn marks_of(species: Species) -> List<Weather> { @saved.value.marks_of(species) }
 
-fn random_species() -> Species { Species.all[Random.below(Species.all.size)] }
+fn random_species(egg_weather: Weather) -> Species {
+  choices = dealt_in(egg_weather)
+  choices[Random.below(choices.size)]
+}
 
-fn random_draws() -> List<Species> { List.filled_by(draws_per_egg, _ => random_species()) }
+fn random_draws(egg_weather: Weather) -> List<Species> {
+  List.filled_by(draws_per_egg, _ => random_species(egg_weather))
+}
 
-fn random_shift() -> Shift { 1 + Random.below(3) }
+fn random_shift() -> Shift { 1 + Random.below(4) }
 
 pub fn consider(test: Test?) { @pointed_at = test }
 
@@ -183,7 +188,7 @@ fn make_move(move: Move) {
   keep_in_step()
 
   // That move may have been made on the spare egg, which mustn't come back whole.
-  @spare_draws = random_draws()
+  @spare_draws = random_draws(:fair)
 }
 
 pub fn run(test: Test) { make_move(:run(test)) }
@@ -202,7 +207,8 @@ pub fn commit_to(name: Species) {
 }
 
 pub fn find_egg() {
-  make_move(:find_egg(random_draws(), random_shift()))
+  shift = random_shift()
+  make_move(:find_egg(random_draws(@saved.value.next_weather(shift)), shift))
   @pointed_at = none
   Window.focus("bench")
 }

@@ -2,7 +2,7 @@ import json
 import random
 import test_tabs { BrowserTab, css, open_tab, wait }
 import ./helpers { earned_marks, name_egg, open_egg, open_save, replace_game }
-import ./rules/helpers as rule_helpers { round_after }
+import ./rules/helpers as rule_helpers { each_weather, round_after }
 import ./rules/weather { Weather }
 
 with test_tabs
@@ -233,8 +233,11 @@ test "eggs are dealt at random, and mostly from the species that aren't collecte
   expect Set.of(dealt).size >= 10
 }
 
-test "any of the forty can be drawn, so the collection can be finished" {
-  expect Set.of(List.filled_by(2000, _ => random_species())).size == 40
+test "any of the forty can be drawn, or 32 in hail, so every mark can be earned" {
+  chosen = each_weather()
+  drawn = Set.of(List.filled_by(2000, _ => random_species(chosen)))
+  expect drawn.size == if chosen == :hail { 32 } else { 40 }
+  expect drawn.all(species => species.is_dealt_in(chosen))
 }
 
 fn named_game(number: Int, last: Weather) -> Text {
@@ -242,23 +245,42 @@ fn named_game(number: Int, last: Weather) -> Text {
   `{"egg_number":` + "{number}" + `,"collection":[],"round":` + egg + "}"
 }
 
-test "the page deals each of the three weathers that the last egg didn't have" {
+test "the page deals each of the four weathers that the last egg didn't have" {
   set_time_limit(120s)
-  last = each(Weather.fair, Weather.wind)
+  last = each(Weather.fair, Weather.wind, Weather.hail)
   tab = open_tab("/")
   var dealt = Set<Weather>()
-  for _ in 0..12 {
+  for _ in 0..40 {
     replace_game(tab, named_game(2, last))
     tab.click("Find another egg")
     dealt.add(saved_journal(tab).round.specimen.weather)
+    if dealt.size == 4 { break }
   }
 
-  expect dealt.size == 3 and not dealt.has(last)
+  expect dealt.size == 4 and not dealt.has(last)
 }
 
-test "the three shifts of weather are drawn evenly" {
-  shifts = List.filled_by(3000, _ => random_shift())
-  for shift in 1..=3 { expect 900 < shifts.count(drawn => drawn == shift) < 1100 }
+test "the four shifts of weather are drawn evenly" {
+  shifts = List.filled_by(4000, _ => random_shift())
+  for shift in 1..=4 { expect 900 < shifts.count(drawn => drawn == shift) < 1100 }
+}
+
+test "hail never brings a twin, even if only the twins are left to collect" {
+  set_time_limit(120s)
+  named =
+    named_game(2, :fair).replace(`"collection":[]`, `"collection":` + json.encode(dealt_in(:hail)))
+  tab = open_tab("/")
+  var hailed = 0
+  while hailed < 3 {
+    replace_game(tab, named)
+    tab.click("Find another egg")
+    dealt = saved_journal(tab)
+    expect dealt.egg_number == 3
+    if dealt.round.specimen.weather == :hail {
+      expect dealt.collection.has(species_of(dealt))
+      hailed += 1
+    }
+  }
 }
 
 // A crash puts back the text that the browser last wrote out, and keeps its files.
@@ -448,8 +470,9 @@ test "once an egg has been shown, no reload, crash, older save or other tab chan
   expect tab.texts(css(".excuse")) == shown and open_tab("/").texts(css(".excuse")) == shown
 
   // Another tab deals the same species from the older save, in each weather that it might draw.
-  for shift in 1..=3 {
+  for shift in 1..=4 {
     var other = json.decode<Journal>(before)
+    if not species_of(dealt).is_dealt_in(other.next_weather(shift)) { continue }
     other.find_egg([species_of(dealt)], shift)
     tab.store(:local, "journal", json.encode(other))
     expect saved_journal(tab) == dealt
@@ -470,15 +493,15 @@ test "a game from before there was weather carries on with a fair egg and fair m
 
   expect tab.texts(css(".egg-number, .weather, .portions strong"))
     == ["Egg no. 7", "Weather: Fair", "4 portions to spare"]
-  expect tab.is_visible("Weather marks: 1 of 160")
+  expect tab.is_visible("Weather marks: 1 of 192")
   tab.click("Slice deeply")
   name_egg(tab, "Drowned Bride")
-  expect tab.is_visible("Weather marks: 2 of 160") and earned_marks(tab) == ["fair", "fair"]
+  expect tab.is_visible("Weather marks: 2 of 192") and earned_marks(tab) == ["fair", "fair"]
 
   tab.click("Find another egg")
   eighth = tab.texts(css(".egg-number, .weather"))
   expect eighth[0] == "Egg no. 8"
-    and eighth[1] is "Weather: Sun" | "Weather: Frost" | "Weather: Wind"
+    and eighth[1] is "Weather: Sun" | "Weather: Frost" | "Weather: Wind" | "Weather: Hail"
   tab.reload()
   expect tab.texts(css(".egg-number, .weather")) == eighth
   expect open_tab("/").texts(css(".egg-number, .weather")) == eighth
@@ -497,7 +520,7 @@ fn earn_frost_mark() -> (BrowserTab, Text?) {
 
 fn has_fair_and_frost_marks(tab: BrowserTab) -> Bool {
   tab.is_visible("Collected: 1")
-    and tab.is_visible("Weather marks: 2 of 160")
+    and tab.is_visible("Weather marks: 2 of 192")
     and earned_marks(tab) == ["fair", "frost"]
 }
 

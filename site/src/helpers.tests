@@ -39,7 +39,7 @@ pub fn earned_marks(tab: BrowserTab) -> List<Text> {
     )
   )
   expect tab.count(css(".collection .earned")) == earned.size
-  expect tab.count(css(".collection [aria-label$='mark missing']")) == 160 - earned.size
+  expect tab.count(css(".collection [aria-label$='mark missing']")) == 192 - earned.size
   tab.click("Close")
   earned
 }

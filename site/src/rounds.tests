@@ -112,3 +112,51 @@ test "an untouched egg has no scent in wind, and has it in frost" {
   name_egg(tab, "Red Comet")
   expect tab.count(css(".whiff")) == whiffs
 }
+
+test "Ghost Lantern in hail can't be waited for, and earns just the hail mark" {
+  tab = open_egg(:lemurum, weather: :hail)
+  expect tab.is_disabled("Wait three days") and tab.texts(css(".excuse")) == ["Spoiled by the hail"]
+  expect tab.texts(css("#deep_slice .risk")) == ["Spoils scent"]
+  expect tab.count(css(".repriced")) == 0 and tab.is_visible("40 of 40 still possible")
+  expect left_after(tab, "Wait till dark") == 13
+  expect left_after(tab, "Warm it") == 4
+  expect left_after(tab, "Slice deeply") == 1
+  expect tab.texts(css(".result")) == ["caged", "aniseed", "haloed"]
+  name_egg(tab, "Ghost Lantern")
+  expect tab.texts(css(".outcome, .damage")) == [
+    "Identified beyond doubt!",
+    "Yours grew from 4 of its 8 portions. It lost its tips to the hail. It lost its scent to the deep slice.",
+  ]
+  expect earned_marks(tab) == ["hail"] and tab.is_visible("Weather marks: 1 of 192")
+}
+
+test "Devil's Broom in hail hatches with no tufts, though it wasn't sliced deeply" {
+  tab = open_egg(:diaboli, clicks: ["Wait till dark", "Warm it"], weather: :hail)
+  expect left_after(tab, "Slice thinly") == 1 and spare(tab) == "2 portions to spare"
+  name_egg(tab, "Devil's Broom")
+  expect tab.texts(css(".damage")) == [
+    "Yours grew from 5 of its 8 portions. It lost its tips to the hail. It lost its scent to the thin slice.",
+  ]
+  expect tab.count(css(".hatchling.is-scarlet .halo")) == 1
+  expect tab.count(css(".hatchling .arm")) == 10 and tab.count(css(".garden .tip")) == 0
+}
+
+test "Frost Stag in hail is named while it could still have been made sure" {
+  tab = open_egg(:pruinosa, clicks: ["Wait till dark", "Warm it", "Slice thinly"], weather: :hail)
+  name_egg(tab, "Frost Stag")
+  expect tab.texts(css(".outcome, .lesson")) == [
+    "A lucky guess, from 3 that fit.",
+    "You could still have been sure. The mycologist would have chosen “Slice deeply”.",
+  ]
+  expect earned_marks(tab).is_empty()
+}
+
+test "in hail the mycologist promises one name from the start, though the guide lists the twins" {
+  tab = open_egg(:ossea, weather: :hail)
+  expect advice(tab) == "“Wait till dark. Whatever you find, you can still get to one name.”"
+  tab.click("Stain it")
+  name_egg(tab, "Bone Chimes")
+  expect tab.texts(css(".lesson")) == [
+    "You could have been sure until “Stain it”. The mycologist would have chosen “Wait till dark”.",
+  ]
+}

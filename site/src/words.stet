@@ -13,6 +13,7 @@ pub table opening(weather: Weather) -> Str {
   :sun   => "A rubbery egg has appeared, and the sun has bleached out its color."
   :frost => "A rubbery egg has appeared, and the frost has made it too hard to stain."
   :wind  => "The wind has blown away this egg’s scent, and changed two prices."
+  :hail  => "A rubbery egg has appeared, and the hail has battered off its tips."
 }
 
 pub fn observation(note: Reading) -> Text {

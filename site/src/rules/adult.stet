@@ -40,6 +40,7 @@ pub fn hatch(species: Species, specimen: Specimen) -> Adult {
     :sun => result.paint is not :natural(_)
     :frost => result.paint is not :dyed(_)
     :wind => result.scent is none
+    :hail => result.tips is none
   }
 
   paint: Paint = if specimen.tests.has(:stain) {

@@ -27,3 +27,8 @@ test "the sun bleaches an egg that isn't dyed, the wind takes its scent, and fro
   expect hatch(:cometes, Specimen(weather: :wind)) == Adult { ..whole, scent: none }
   expect hatch(:cometes, Specimen(weather: :frost)) == whole
 }
+
+test "the hail takes the tips, and nothing else" {
+  expect hatch(:lemurum, Specimen(weather: :hail))
+    == Adult { ..hatch(:lemurum, Specimen()), tips: none }
+}

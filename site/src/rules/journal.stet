@@ -22,6 +22,9 @@ pub type Journal {
     @keeps_the_egg(old self) and @keeps_an_honest_collection(old self) and @follows(old self)
   }
   claim every method { @keeps_honest_marks(old self) }
+  claim every method {
+    @egg_number == old @egg_number or @round.secret().is_dealt_in(@round.specimen.weather)
+  }
 
 pub Journal is Json
 
@@ -263,6 +266,7 @@ pub fn Journal.name(edit self, name: Species) {
 
 pub fn Journal.find_egg(edit self, draws: [Species], shift: Shift) {
   require not draws.is_empty()
+  require every species in draws { species.is_dealt_in(@next_weather(shift)) }
 
   // A damaged egg can't be traded for a whole one until it has been named.
   claim if old @round.named is none { identical(self, old self) }
@@ -288,14 +292,14 @@ pub fn Journal.find_egg(edit self, draws: [Species], shift: Shift) {
   claim identical(@collection, old @collection)
 
   if @round.named is none { return }
+  weather = @next_weather(shift)
   @egg_number += 1
-  weather = if @egg_number <= fair_eggs {
-    Weather.fair
-  } else {
-    @round.specimen.weather.shifted(shift)
-  }
-
   @round = Round(deal(draws, @collection), weather: weather)
+}
+
+// The weather is settled before the species is drawn, so hail is no rarer for having fewer.
+pub fn Journal.next_weather(self, shift: Shift) -> Weather {
+  if @egg_number < fair_eggs { :fair } else { @round.specimen.weather.shifted(shift) }
 }
 
 // The first of these random draws that isn't collected yet, or else the last of them. That makes

@@ -85,7 +85,7 @@ test "a species has a mark for just the weathers that it was identified in" (
   eggs: List<(Bool, Bool, Shift)>,
 ) {
   var journal = Journal(:ossea), species = Species.ossea, earned = Set<(Species, Weather)>()
-  for (is_guessed, is_next_avari, shift) in eggs {
+  for (is_guessed, is_next_lemurum, shift) in eggs {
     if is_guessed {
       journal.name(species)
     } else {
@@ -93,7 +93,7 @@ test "a species has a mark for just the weathers that it was identified in" (
       earned.add((species, journal.round.specimen.weather))
     }
 
-    species = if is_next_avari { :avari } else { :ossea }
+    species = if is_next_lemurum { :lemurum } else { :ossea }
     journal.find_egg([species], shift)
     journal = json.decode<Journal>(json.encode(journal))
   }

@@ -6,7 +6,8 @@ import ./species { Species }
 import ./specimen { Specimen, Test }
 import ./weather { Weather }
 
-// How the best play turns out, added up over all the species that the egg might be.
+// How the best play turns out, added up over all the species that the egg might be. One that isn't
+// dealt in this weather doesn't count, though it still has to be told from those that are.
 pub data Outlook { in_doubt: Int, portions_used: Int }
 
 pub data Advice { test: Test, outlook: Outlook }
@@ -25,9 +26,9 @@ fn outlook_after(test: Test, before: Specimen, among: [Species]) -> Outlook? {
   var specimen = copy before
   specimen.undergo(test) catch _ { panic("only possible tests are tried") }
 
-  var total = Outlook { in_doubt: 0, portions_used: before.cost(test) * among.size }
+  var total = Outlook { in_doubt: 0, portions_used: before.cost(test) * count_dealt(among, before) }
   for group in groups {
-    rest = advise(specimen, group.members)?.outlook else outlook_at_end(group.members)
+    rest = advise(specimen, group.members)?.outlook else outlook_at_end(group.members, specimen)
     total.in_doubt += rest.in_doubt
     total.portions_used += rest.portions_used
   }
@@ -35,8 +36,15 @@ fn outlook_after(test: Test, before: Specimen, among: [Species]) -> Outlook? {
   total
 }
 
-fn outlook_at_end(among: [Species]) -> Outlook {
-  Outlook { in_doubt: if among.size == 1 { 0 } else { among.size }, portions_used: 0 }
+fn outlook_at_end(among: [Species], specimen: Specimen) -> Outlook {
+  Outlook {
+    in_doubt: if among.size == 1 { 0 } else { count_dealt(among, specimen) },
+    portions_used: 0,
+  }
+}
+
+fn count_dealt(among: [Species], specimen: Specimen) -> Int {
+  among.count(species => species.is_dealt_in(specimen.weather))
 }
 
 // The first search is by far the largest, and is the same for every egg in one weather.
@@ -86,8 +94,12 @@ pub fn follow(species: Species, weather: Weather) -> Round {
 
 // The build plays a real round for each species in each weather, so the search itself needn't be
 // trusted.
-const identifiable = Species.all.filter(
-  species => Weather.all.all(weather => follow(species, weather).candidates() == [species])
+const identifiable = Weather.all.map(
+  weather => Species.all.filter(species => follow(species, weather).candidates() == [species])
 )
 
-pub proof fn every_species_can_be_identified(species: Species) { claim identifiable.has(species) }
+pub proof fn every_species_can_be_identified(species: Species, weather: Weather) {
+  claim if weather != :hail or species.is_dealt_in(:hail) {
+    identifiable[Int(weather)].has(species)
+  }
+}

@@ -1,3 +1,5 @@
+import ./species { dealt_in }
+import ./traits { Arms, Color, Glow, Scent, Stain }
 import ./helpers { all_specimens, each_weather, round_after, specimen_after }
 
 test "the key picks the only test that separates two lookalikes" {
@@ -24,6 +26,7 @@ test "each other weather has safe openings of its own" {
   expect safe_openings(:sun) == [:stain]
   expect safe_openings(:frost) == [:warm, :long_wait]
   expect safe_openings(:wind) == [:thin_slice, :short_wait]
+  expect safe_openings(:hail) == [:short_wait]
 }
 
 fn safe_openings(weather: Weather) -> List<Test> {
@@ -49,7 +52,7 @@ fn most_identified(weather: Weather) -> Int? {
 
 test "in any weather, following the key leaves just the right name" {
   weather = each_weather()
-  for species in Species.all {
+  for species in dealt_in(weather) {
     round = follow(species, weather)
     expect round.candidates() == [species] and round.specimen.weather == weather
   }
@@ -85,6 +88,8 @@ test "after any guess, the last chance is the last point from which the best pla
 
 // `earlier` is the last chance before the latest of these tests.
 fn check_chances_from(tests: List<Test>, among: [Species], weather: Weather, earlier: Chance?) {
+  // No egg gives these results.
+  if eggs_among(among, weather) == 0 { return }
   specimen = specimen_after(tests, weather: weather)
   round = round_after(among[among.size - 1], tests, weather: weather)
   is_certain = among.size > 1 and best_play(specimen, among).in_doubt == 0
@@ -114,7 +119,8 @@ fn check_chances_from(tests: List<Test>, among: [Species], weather: Weather, ear
 
 // A slow model of the key, which also tries stopping early, and tests that tell nothing apart.
 fn best_play(specimen: Specimen, among: [Species]) -> Outlook {
-  var best = Outlook { in_doubt: if among.size > 1 { among.size } else { 0 }, portions_used: 0 }
+  eggs = eggs_among(among, specimen.weather)
+  var best = Outlook { in_doubt: if among.size > 1 { eggs } else { 0 }, portions_used: 0 }
   for test in specimen.possible_tests() {
     tried = best_play_by(test, specimen, among)
     if (tried.in_doubt, tried.portions_used) < (best.in_doubt, best.portions_used) { best = tried }
@@ -128,9 +134,20 @@ fn best_play_by(test: Test, specimen: Specimen, among: [Species]) -> Outlook {
   rests = results_of(test, among).map(left => best_play(after, left))
   Outlook {
     in_doubt: rests.sum(rest => rest.in_doubt),
-    portions_used: (specimen.living_portions() - after.living_portions()) * among.size
-      + rests.sum(rest => rest.portions_used),
+    portions_used: (specimen.living_portions() - after.living_portions()) * eggs_among(
+      among, specimen.weather,
+    ) + rests.sum(rest => rest.portions_used),
   }
+}
+
+// In hail, the egg is never one of two that differ only in their tips.
+fn eggs_among(among: [Species], weather: Weather) -> Int {
+  if weather != :hail { return among.size }
+  among.count(one => among.count(other => all_but_tips(other) == all_but_tips(one)) == 1)
+}
+
+fn all_but_tips(species: Species) -> (Color, Arms, Stain, Scent, Glow) {
+  (species.color, species.arms, species.stain, species.scent, species.glow)
 }
 
 fn results_of(test: Test, among: [Species]) -> List<List<Species>> {

@@ -48,7 +48,10 @@ pub fn Round.notes(self) -> List<Reading> {
 
   // What the weather spoiled is never read.
   claim every note in result {
-    (@specimen.weather, note.trait()) is not (:sun, :color) | (:frost, :stain) | (:wind, :scent)
+    (@specimen.weather, note.trait()) is not (:sun, :color)
+      | (:frost, :stain)
+      | (:wind, :scent)
+      | (:hail, :tips)
   }
 
   @specimen.tests.map(test => @species.reading(test.reads))

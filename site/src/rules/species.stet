@@ -2,6 +2,7 @@
 // but choosing each test by the results so far always can. key.stet holds this table to that.
 import json { Json }
 import ./traits { Arms, Color, Glow, Reading, Scent, Stain, Tips, Trait }
+import ./weather { Weather }
 
 pub table Species | title: Str | color: Color | arms: Arms | stain: Stain | scent: Scent
     | glow: Glow | tips: Tips {
@@ -58,6 +59,22 @@ table genus(arms: Arms) -> Str {
 }
 
 pub fn Species.latin_name(self) -> Text { "{genus(@arms)} {@name}" }
+
+// These four pairs differ only in their tips.
+const twins: List<Species> = [
+  :ioculator, :pyrobola, :draconis, :cometes, :avari, :ferruginea, :spinosa, :plumosa,
+]
+
+// An egg is dealt only if it can be identified, and hail leaves nothing to tell twins apart by.
+pub fn Species.is_dealt_in(self, weather: Weather) -> Bool {
+  weather != :hail or not twins.has(self)
+}
+
+pub fn dealt_in(weather: Weather) -> List<Species> {
+  claim every species: Species { result.has(species) == species.is_dealt_in(weather) }
+
+  Species.all.filter(species => species.is_dealt_in(weather))
+}
 
 // What anyone would find who looked at this trait of an unspoiled specimen.
 pub fn Species.reading(self, trait: Trait) -> Reading {

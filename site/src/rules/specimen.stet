@@ -123,7 +123,7 @@ pub fn Specimen.is_spoiled(self, trait: Trait) -> Bool {
     :stain => @weather == :frost or @tests.has(:warm) or @tests.has(:long_wait)
     :scent => @weather == :wind or @tests.has(:thin_slice) or @tests.has(:deep_slice)
     :glow => @tests.has(:stain)
-    :tips => @tests.has(:deep_slice)
+    :tips => @weather == :hail or @tests.has(:deep_slice)
   }
 
   @weather.spoils == trait or @tests.any(test => spoils(test, trait))

@@ -40,6 +40,8 @@ test "the weather closes its test from the start, and keeps the blame" {
   expect specimen_after([:stain, :thin_slice], weather: :sun) fails :spoiled(:weather(:sun))
   expect specimen_after([:warm, :stain], weather: :frost) fails :spoiled(:weather(:frost))
   expect specimen_after([:deep_slice, :warm], weather: :wind) fails :spoiled(:weather(:wind))
+  expect specimen_after([:long_wait], weather: :hail) fails :spoiled(:weather(:hail))
+  expect specimen_after([:deep_slice, :long_wait], weather: :hail) fails :spoiled(:weather(:hail))
 }
 
 test "in wind, a thin slice takes two portions and a long wait takes one" {
@@ -55,7 +57,9 @@ test "in wind, a thin slice takes two portions and a long wait takes one" {
 test "a saved specimen is judged by its own weather, which is fair if it has none" {
   expect json.try_decode<Specimen>(`{"tests":[]}`) == Specimen(weather: :fair)
   expect json.try_decode<Specimen>(`{"tests":["thin_slice"],"weather":"sun"}`) is none
-  expect json.try_decode<Specimen>(`{"tests":[],"weather":"hail"}`) is none
+  expect json.try_decode<Specimen>(`{"tests":[],"weather":"fog"}`) is none
+  expect json.try_decode<Specimen>(`{"tests":[],"weather":"hail"}`) == Specimen(weather: :hail)
+  expect json.try_decode<Specimen>(`{"tests":["long_wait"],"weather":"hail"}`) is none
 
   only_in_fair = `{"tests":["thin_slice","short_wait","stain","deep_slice"],"weather":"wind"}`
   expect json.try_decode<Specimen>(only_in_fair) is none

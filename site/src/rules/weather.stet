@@ -7,12 +7,13 @@ pub table Weather | label: Str | spoils: Trait? {
   sun             | "Sun"      | :color
   frost           | "Frost"    | :stain
   wind            | "Wind"     | :scent
+  hail            | "Hail"     | :tips
 }
 
 pub Weather is Json
 
-// Picks one of the three weathers that an egg doesn't have.
-pub type Shift = Int where 1 <= it <= 3
+// Picks one of the four weathers that an egg doesn't have.
+pub type Shift = Int where 1 <= it <= 4
 
 pub fn Weather.shifted(self, shift: Shift) -> Weather {
   claim result != self
@@ -24,5 +25,7 @@ pub fn Weather.shifted(self, shift: Shift) -> Weather {
 pub proof fn shifts_are_even(last: Weather, next: Weather) {
   require next != last
 
-  claim [last.shifted(1), last.shifted(2), last.shifted(3)].count(drawn => drawn == next) == 1
+  claim [last.shifted(1), last.shifted(2), last.shifted(3), last.shifted(4)].count(
+    drawn => drawn == next
+  ) == 1
 }

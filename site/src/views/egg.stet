@@ -31,7 +31,7 @@ pub view Egg() {
 // Cracks from the sun, rime from the frost, or the dust and leaves that the wind has stuck to it.
 view Weathering() {
   match game.weather {
-    :fair => {}
+    :fair | :hail => {}
     :sun => <path
       class="cracks"
       d="M-4-170l-7 15l6 9l-9 16m3-25l-13 5M22-163l1 14l11 8l-1 13m-10-21l-8 8M-42-143l5 11l-7 12"

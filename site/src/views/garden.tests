@@ -50,6 +50,7 @@ table signs(weather: Weather) -> (Str, Str) {
   :sun   => (".backdrop .sun", ".egg .cracks")
   :frost => (".backdrop .flake", ".egg .rime")
   :wind  => (".backdrop .gust", ".egg.windblown .stuck-leaf")
+  :hail  => (".backdrop.in-hail", ".in-hail .egg")
 }
 
 test "the weather is named, and the garden and the egg show it and no other" {
@@ -58,6 +59,7 @@ test "the weather is named, and the garden and the egg show it and no other" {
     (Weather.sun, "Weather: Sun", "the sun has bleached out its color."),
     (Weather.frost, "Weather: Frost", "the frost has made it too hard to stain."),
     (Weather.wind, "Weather: Wind", "The wind has blown away this egg’s scent"),
+    (Weather.hail, "Weather: Hail", "the hail has battered off its tips."),
   )
   tab = open_egg(:cometes, weather: weather)
   expect tab.is_visible(name) and tab.has_text(css(".story"), deed)

@@ -2,7 +2,7 @@
 import icons { Icon }
 import widgets/dialog
 import ../game
-import ../rules/species { Species }
+import ../rules/species { Species, dealt_in }
 import ../rules/specimen { portion_count, portions_to_hatch }
 import ../rules/weather { Weather }
 import ./fungus { Plate }
@@ -79,7 +79,7 @@ view Rules() {
 }
 
 view MarkTotal() {
-  "Weather marks: {game.mark_count} of {Species.all.size * Weather.all.size}"
+  "Weather marks: {game.mark_count} of {Weather.all.sum(weather => dealt_in(weather).size)}"
 }
 
 view Collection() {
@@ -101,16 +101,16 @@ view Collection() {
         } else {
           <span class="gap" role="img" aria-label="Not collected"><Icon name={icons.egg}/></span>
         }
-        <Marks earned={game.marks_of(species)}/>
+        <Marks species={species} earned={game.marks_of(species)}/>
         {species.title}
       </li>
     }
   </ul>
 }
 
-view Marks(earned: [Weather]) {
+view Marks(species: Species, earned: [Weather]) {
   <span class="marks">
-    for weather in Weather.all {
+    for weather in Weather.all if species.is_dealt_in(weather) {
       <span
         class="mark in-{weather.name}"
         class.earned={earned.has(weather)}

@@ -38,5 +38,6 @@ pub view WeatherIcon(weather: Weather) {
     :sun => <Icon name={icons.sun}/>
     :frost => <Icon name={icons.snowflake}/>
     :wind => <Icon name={icons.wind}/>
+    :hail => <Icon name={icons.cloud_hail}/>
   }
 }
