@@ -139,6 +139,7 @@ test "Devil's Broom in hail hatches with no tufts, though it wasn't sliced deepl
   ]
   expect tab.count(css(".hatchling.is-scarlet .halo")) == 1
   expect tab.count(css(".hatchling .arm")) == 10 and tab.count(css(".garden .tip")) == 0
+  expect tab.texts(css(".verdict figcaption")) == ["If left untouched, and under cover"]
 }
 
 test "Frost Stag in hail is named while it could still have been made sure" {

@@ -21,6 +21,9 @@
 .rime { fill: #f4fbff; fill-opacity: 0.85; stroke: #a9d3ea; stroke-linejoin: round; }
 .dust { fill: none; stroke: #6e5f45; stroke-opacity: 0.45; stroke-width: 3; stroke-linecap: round; stroke-dasharray: 14 5 2 5; }
 .stuck-leaf { fill: #9a6a2e; stroke: #5c3d16; }
+.dent { fill: #2b2418; fill-opacity: 0.25; }
+.dent-shade { fill: #2b2418; fill-opacity: 0.5; }
+.dent-lip { fill: none; stroke: #fff; stroke-opacity: 0.6; stroke-width: 1.3; stroke-linecap: round; }
 .windblown { transform: skewX(-7deg); animation: buffet 1.3s ease-in-out infinite alternate; }
 
 @keyframes breathe { to { transform: scale(1.025, 0.98); } }

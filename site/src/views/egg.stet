@@ -6,6 +6,12 @@ import ../rules/specimen { Test }
 import ../rules/traits { Reading, Trait }
 import ./symbols { Symbol }
 
+// Where the hail struck, and how hard. Most of it fell on the top.
+const dents = [
+  (-4, -158, 1.1), (24, -143, 0.9), (-31, -138, 1.0), (4, -124, 1.35), (45, -112, 1.0),
+  (-46, -104, 0.85), (-14, -92, 0.7),
+]
+
 // A trait shows on the egg from when it's read until it's spoiled.
 fn on_show(trait: Trait) -> Reading? {
   if game.round.specimen.is_spoiled(trait) { none } else { game.round.note_on(trait) }
@@ -28,10 +34,10 @@ pub view Egg() {
   </g>
 }
 
-// Cracks from the sun, rime from the frost, or the dust and leaves that the wind has stuck to it.
+// Cracks from the sun, rime from the frost, dust and leaves from the wind, or dents from the hail.
 view Weathering() {
   match game.weather {
-    :fair | :hail => {}
+    :fair => {}
     :sun => <path
       class="cracks"
       d="M-4-170l-7 15l6 9l-9 16m3-25l-13 5M22-163l1 14l11 8l-1 13m-10-21l-8 8M-42-143l5 11l-7 12"
@@ -43,6 +49,13 @@ view Weathering() {
     :wind => {
       <path class="dust" d="M-56-128q20-8 44-6M-68-96q26-6 52-3M-73-62q18-2 34 2M-68-30q26 8 50 6"/>
       <path class="stuck-leaf" d="M-70-104q4-24 28-26q0 24-28 26ZM-76-44q12-18 32-9q-12 19-32 9Z"/>
+    }
+    :hail => for index, (x, y, size) in dents key index {
+      <g transform="translate({x} {y}) scale({size})">
+        <ellipse class="dent" rx="10" ry="7.5"/>
+        <path class="dent-shade" d="M-10 0A10 7.5 0 0 1 10 0Q0-6-10 0Z"/>
+        <path class="dent-lip" d="M-9 4Q0 12 9 4"/>
+      </g>
     }
   }
 }

@@ -50,7 +50,7 @@ table signs(weather: Weather) -> (Str, Str) {
   :sun   => (".backdrop .sun", ".egg .cracks")
   :frost => (".backdrop .flake", ".egg .rime")
   :wind  => (".backdrop .gust", ".egg.windblown .stuck-leaf")
-  :hail  => (".backdrop.in-hail", ".in-hail .egg")
+  :hail  => (".backdrop .hailstone", ".egg .dent")
 }
 
 test "the weather is named, and the garden and the egg show it and no other" {

@@ -2,6 +2,7 @@
 .in-sun { --zenith: #7fb6d0; --haze: #e6e2b4; --horizon: #fdeebc; --fence: #d3c8a2; --hedge: #9d9c62; --fern: #7e7a42; --moss: #bba968; --grass: #e6d9a0; }
 .in-frost { --zenith: #3d5478; --haze: #93a9c4; --horizon: #e9d5d8; --fence: #8497a8; --hedge: #5b7a82; --fern: #d3e5ec; --moss: #a9c2c8; --grass: #f4fbff; }
 .in-wind { --zenith: #3c4658; --haze: #7b8791; --horizon: #b9b6a4; --fence: #66736a; }
+.in-hail { --zenith: #272f3d; --haze: #55686f; --horizon: #a9b8a4; --fence: #5a6a62; --moss: #3a5636; }
 
 .zenith { stop-color: var(--zenith); }
 .haze { stop-color: var(--haze); }
@@ -27,6 +28,7 @@
 .sun { fill: #fffbe0; opacity: 0.3; }
 .sun:first-of-type { opacity: 1; }
 .flake { fill: #f4fbff; opacity: 0.7; }
+.hailstone { fill: #f1f8fb; stroke: #8fb0bf; stroke-width: 1; }
 .air { fill: none; stroke: #f4fbff; stroke-width: 2; stroke-linecap: round; opacity: 0.4; }
 .blown-leaf { fill: #b9803a; }
 .gust { animation: blow 2.6s linear infinite; }

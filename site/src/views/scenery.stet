@@ -30,6 +30,7 @@ pub view Backdrop(weather: Weather, is_night: Bool) {
     <ellipse class="shadow" cy="13" rx="70" ry="9"/>
     if weather == :frost { <Flakes/> }
     if weather == :wind { <Gusts/> }
+    if weather == :hail { <Hailstones/> }
   </g>
 }
 
@@ -50,6 +51,17 @@ view Gusts() {
         <path class="blown-leaf" d="M74 12q6-12 20-8q-6 13-20 8Z"/>
       </g>
     </g>
+  }
+}
+
+view Hailstones() {
+  for stone in 1..=64 {
+    <circle
+      class="hailstone"
+      cx={stone * 113 % 560 - 280}
+      cy={8 + stone * stone * 7 % 37}
+      r={2.6 + 0.9 * F64(stone % 4)}
+    />
   }
 }
 

@@ -12,7 +12,9 @@ pub view Verdict(ending: Ending) {
     <figure>
       <Plate species={ending.answer}/>
       <figcaption>
-        "If left untouched" if game.weather == :sun { ", and in the shade" }
+        "If left untouched"
+        if game.weather == :sun { ", and in the shade" }
+        if game.weather == :hail { ", and under cover" }
       </figcaption>
     </figure>
     <div>
