@@ -61,8 +61,9 @@ view Rules() {
     <li>
       <strong>"Mind the weather. "</strong>
       "From the third egg on, it changes with each egg, and may get there first. Sun spoils the "
-      "color, frost the stain, and wind the scent. In wind, a thin slice takes 2 portions, and "
-      "waiting three days takes only 1. Fair weather spoils nothing."
+      "color, frost the stain, wind the scent, and hail the tips. In wind, a thin slice takes 2 "
+      "portions, and waiting three days takes only 1. Fair weather spoils nothing. "
+      <Twins/> " The guide still lists them until a result rules them out."
     </li>
     <li>
       <strong>"Study the guide. "</strong>
@@ -76,6 +77,11 @@ view Rules() {
       "every egg, in any weather."
     </li>
   </ol>
+}
+
+view Twins() {
+  "Eight species differ from a twin only in their tips, so they never come up in hail, and have no "
+  "hail mark."
 }
 
 view MarkTotal() {
@@ -93,6 +99,7 @@ view Collection() {
       </span>
     }
   </p>
+  <p class="twins"><Twins/></p>
   <ul class="collection">
     for species in Species.all {
       <li class.collected={game.collection.has(species)}>

@@ -23,7 +23,22 @@ test "a lucky guess isn't collected, and the verdict says so" {
 test "the rules can be read in the middle of a round" {
   tab = open_egg(:submersa, clicks: ["Warm it", "How to play"])
   expect tab.has_text(css("dialog"), "The egg has 8, and needs 3 to hatch.")
-  expect tab.has_text(css("dialog"), "Sun spoils the color, frost the stain, and wind the scent.")
+  expect tab.has_text(
+    css("dialog"),
+    "Sun spoils the color, frost the stain, wind the scent, and hail the tips.",
+  )
+  expect tab.has_text(css("dialog"), "they never come up in hail")
   tab.click("Close")
   expect tab.count(css("dialog")) == 0 and tab.texts(css(".result")) == ["carrion"]
+}
+
+test "the hail mark comes after the wind mark, and only the twins have none" {
+  tab = open_egg(:submersa, clicks: ["Collected: 0"])
+  expect tab.texts(css(".legend > span")) == ["Fair", "Sun", "Frost", "Wind", "Hail"]
+  expect tab.count(css("[aria-label='Wind mark missing'] + [aria-label='Hail mark missing']")) == 32
+  expect tab.texts(css(".collection li:not(:has(.in-hail))")) == [
+    "Jester's Antlers", "Firework Coral", "Dragon's Choir", "Red Comet",
+    "Miser's Purse", "Rusty Rattrap", "Briar Basket", "Powder Puff",
+  ]
+  expect tab.has_text(css(".twins"), "have no hail mark")
 }
