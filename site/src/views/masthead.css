@@ -3,6 +3,7 @@ h1 { flex: 1 1 18rem; margin: 0; font-size: 1.8rem; font-weight: 400; }
 h1 em { color: var(--gold); }
 .egg-number, .weather { padding-right: 0.4rem; color: var(--mist); font: italic 1rem var(--font-heading); }
 .weather { display: flex; align-items: center; gap: 0.3rem; margin-right: auto; color: var(--weather); }
+.buttons { display: flex; gap: 0.5rem; }
 
 .top { display: flex; align-items: center; justify-content: space-between; }
 h2 { margin: 0; font-size: 1.6rem; }
@@ -20,3 +21,10 @@ ol li { margin-top: 0.7rem; }
 .marks { display: flex; justify-content: center; gap: 1px; margin: 0.2rem 0; }
 .mark { display: grid; place-items: center; width: 1.05rem; aspect-ratio: 1; border: 1px dashed #c4b694; border-radius: 50%; color: #a3946f; font-size: 0.7rem; }
 .mark.earned { border: 1px solid var(--ink); background: var(--weather); color: var(--ink); }
+
+/* A phone has room for only two buttons in a row, and the collection gives the total too. */
+@media (max-width: 600px) {
+  h1 { flex-basis: auto; }
+  .buttons button { padding-inline: 0.5rem; }
+  .mark-total { display: none; }
+}

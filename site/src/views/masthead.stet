@@ -19,11 +19,13 @@ pub view Masthead() {
     <span class="weather in-{game.weather.name}">
       <WeatherIcon weather={game.weather}/>"Weather: {game.weather.label}"
     </span>
-    <button class="quiet" on.click={@open = :collection}>
-      <Icon name={icons.sprout}/>"Collected: {game.collection.size}"
-    </button>
-    <button class="quiet" on.click={@open = :collection}><MarkTotal/></button>
-    <button class="quiet" on.click={@open = :rules}>"How to play"</button>
+    <div class="buttons">
+      <button class="quiet" on.click={@open = :collection}>
+        <Icon name={icons.sprout}/>"Collected: {game.collection.size}"
+      </button>
+      <button class="quiet mark-total" on.click={@open = :collection}><MarkTotal/></button>
+      <button class="quiet" on.click={@open = :rules}>"How to play"</button>
+    </div>
   </header>
   match @open {
     some(:rules) => <Leaflet title="How to play" on.close={@open = none}><Rules/></Leaflet>

@@ -1,5 +1,7 @@
+import json
 import test_tabs { css }
-import ../helpers { name_egg, open_egg }
+import ../helpers { name_egg, open_egg, open_save }
+import ../rules/species { Species }
 
 with test_tabs
 
@@ -41,4 +43,18 @@ test "the hail mark comes after the wind mark, and only the twins have none" {
     "Miser's Purse", "Rusty Rattrap", "Briar Basket", "Powder Puff",
   ]
   expect tab.has_text(css(".twins"), "have no hail mark")
+}
+
+test "the buttons at the top share one row, however narrow the window and however long the game" {
+  set_time_limit(120s)
+  egg = `{"species":"ossea","specimen":{"tests":[],"weather":"frost"}}`
+  tab = open_save(
+    `{"egg_number":1000,"collection":` + json.encode(Species.all) + `,"round":` + egg + "}"
+  )
+  for width in [320, 390, 601, 1001] {
+    tab.resize(width, 800)
+    buttons = tab.bounding_boxes(css(".buttons button")).filter(box => box.width > 0.0)
+    expect buttons.size == if width <= 390 { 2 } else { 3 }
+    expect buttons.all(box => box.y == buttons[0].y and box.x + box.width <= F64(width))
+  }
 }
