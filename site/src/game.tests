@@ -607,3 +607,48 @@ test "clearing the game clears both copies of its backup" {
   tab.store(:local, "journal", none)
   expect tab.stored_file("journal") is none and tab.stored_file("journal.weather") is none
 }
+
+test "a game from before there was hail carries on, with its egg, its weather and its marks" {
+  set_time_limit(120s)
+  older = `{"egg_number":9,"collection":["ossea"],"marks":[["ossea",["fair","frost"]]],"round":{"species":"ossea","specimen":{"tests":["short_wait"],"weather":"wind"}}}`
+  is_only_backed_up = each(false, true)
+  tab = open_save(if is_only_backed_up { none } else { some(older) })
+  if is_only_backed_up {
+    for name in ["journal.weather", "journal"] { tab.store_file(name, older) }
+    tab.reload()
+  }
+
+  expect tab.texts(css(".egg-number, .weather, .portions strong, .tally strong"))
+    == ["Egg no. 9", "Weather: Wind", "4 portions to spare", "14"]
+  expect has_fair_and_frost_marks(tab)
+  tab.click("Collected: 1")
+  expect tab.count(css(".collected [aria-label='Hail mark missing']")) == 1
+}
+
+const hailed_fifth = `{"egg_number":5,"collection":["ossea"],"round":{"species":"ossea","specimen":{"tests":[],"weather":"hail"}}}`
+
+fn has_fair_and_hail_marks(tab: BrowserTab) -> Bool {
+  tab.is_visible("Collected: 1")
+    and tab.is_visible("Weather marks: 2 of 192")
+    and earned_marks(tab) == ["fair", "hail"]
+}
+
+test "hail outlasts a reload, its mark outlasts a crash, and the next egg has other weather" {
+  set_time_limit(120s)
+  tab = open_save(hailed_fifth)
+  tab.click("Wait till dark")
+  tab.reload()
+  expect tab.texts(css(".weather, .tally strong")) == ["Weather: Hail", "14"]
+  tab.click("Slice thinly")
+  expect tab.texts(css(".tally strong")) == ["4"]
+  tab.click("Slice deeply")
+  expect tab.texts(css(".tally strong")) == ["1"]
+  unnamed = tab.stored(:local, "journal")
+  name_egg(tab, "Bone Chimes")
+  expect has_fair_and_hail_marks(tab)
+
+  next = after_crash(tab, unnamed)
+  expect has_fair_and_hail_marks(next)
+  next.click("Find another egg")
+  expect next.is_visible("Egg no. 6") and not next.is_visible("Weather: Hail")
+}
