@@ -15,9 +15,13 @@ const draws_per_egg = 4
 // This names both the save and its backup.
 const save_key = "journal"
 
-// A tab that still has the page from before there was weather strips the weather and the marks
-// from the backup, even if nobody touches it. It doesn't know of this second copy.
-const weather_key = "journal.weather"
+// A tab that still has an older page spoils the backup, even if nobody touches it. One from before
+// there was weather strips the weather and the marks, and one from before there was hail puts back
+// the last game that it could read. Neither knows of this second copy.
+const second_key = "journal.hail"
+
+// The page from before there was hail keeps its own second copy here.
+const older_second_key = "journal.weather"
 
 // The egg is dealt from these whenever no save can be read, as at first or once it's cleared.
 var spare_draws = random_draws(:fair)
@@ -119,7 +123,7 @@ action keep_in_step(was_cleared: Bool = false) {
   queue if running
 
   // A game that's been cleared mustn't come back from its backup.
-  is_done = if was_cleared { await write_backup(none) } else { await reconcile() }
+  is_done = if was_cleared { await clear_backup() } else { await reconcile() }
   @has_backup_failed = not is_done
   @is_loading = false
 }
@@ -134,14 +138,17 @@ fn reconcile() -> Bool {
 
   if not is_available { return false }
   backup = json.try_decode<Journal>(text else "")
-  if backup is some(kept) and kept.lacks_weather() {
-    (true, second) = await read_file(weather_key) else return false
-    restore(json.try_decode<Journal>(second else ""))
-    if @saved.value.or_stripped_backup(kept) != @saved.value {
-      @saved.change(journal => journal = journal.or_stripped_backup(kept))
+  if backup is some(kept) {
+    (true, second_text) = await read_second_copy() else return false
+    second = json.try_decode<Journal>(second_text else "")
+    if kept.lacks_weather() {
+      restore(second)
+      if @saved.value.or_stripped_backup(kept) != @saved.value {
+        @saved.change(journal => journal = journal.or_stripped_backup(kept))
+      }
+    } else {
+      restore(kept.or_backup(second else kept))
     }
-  } else {
-    restore(backup)
   }
 
   latest = @saved.found else return true
@@ -159,8 +166,18 @@ fn restore(backup: Journal?) {
 
 // The second copy goes first, so that it's never from an earlier game than the backup.
 fn write_backup(text: Str?) -> Bool {
-  is_copied = await write_file(weather_key, text)
+  is_copied = await write_file(second_key, text)
   await write_file(save_key, text) and is_copied
+}
+
+fn clear_backup() -> Bool {
+  is_cleared = await write_backup(none)
+  await write_file(older_second_key, none) and is_cleared
+}
+
+fn read_second_copy() -> (Bool, Text?) {
+  found = await read_file(second_key)
+  if found is (true, none) { await read_file(older_second_key) } else { found }
 }
 
 // Whether the browser answered, and the text if there's such a file.

@@ -584,7 +584,7 @@ test "a tab of the older page changes no weather and loses no mark, whether it's
 test "the older page's backup doesn't make an egg fair, even before there's a second copy" {
   tab = open_save(named_game(9, :fair))
   dealt = move_unheard(tab, [:find_egg([:avari], 1)])
-  tab.store_file("journal.weather", none)
+  tab.store_file("journal.hail", none)
   tab.store_file("journal", stripped("[]", collection: "[]"))
   tab.reload()
   expect saved_journal(tab) == dealt and tab.is_visible("Weather: Sun")
@@ -601,11 +601,14 @@ test "later eggs that were played in the older page are kept, and so are the ear
   expect next.is_visible("Collected: 2") and earned_marks(next) == ["fair", "fair", "frost"]
 }
 
-test "clearing the game clears both copies of its backup" {
+test "clearing the game clears every copy of its backup" {
   tab = open_tenth_egg()
-  expect tab.stored_file("journal.weather") is not none
+  tab.store_file("journal.weather", frosted_ninth)
+  expect tab.stored_file("journal.hail") is not none
   tab.store(:local, "journal", none)
-  expect tab.stored_file("journal") is none and tab.stored_file("journal.weather") is none
+  for name in ["journal", "journal.hail", "journal.weather"] {
+    expect tab.stored_file(name) is none
+  }
 }
 
 test "a game from before there was hail carries on, with its egg, its weather and its marks" {
@@ -614,7 +617,7 @@ test "a game from before there was hail carries on, with its egg, its weather an
   is_only_backed_up = each(false, true)
   tab = open_save(if is_only_backed_up { none } else { some(older) })
   if is_only_backed_up {
-    for name in ["journal.weather", "journal"] { tab.store_file(name, older) }
+    back_up_without_hail(tab, older)
     tab.reload()
   }
 
@@ -651,4 +654,54 @@ test "hail outlasts a reload, its mark outlasts a crash, and the next egg has ot
   expect has_fair_and_hail_marks(next)
   next.click("Find another egg")
   expect next.is_visible("Egg no. 6") and not next.is_visible("Weather: Hail")
+}
+
+// The page from before there was hail can't read a game that has any, and backs up its own instead.
+fn back_up_without_hail(tab: BrowserTab, text: Str) {
+  for name in ["journal.weather", "journal"] { tab.store_file(name, text) }
+}
+
+test "a tab from before hail takes back no hail egg or mark, whether it's idle or pressed" {
+  set_time_limit(300s)
+  tab = open_save(hailed_fifth)
+  for label in ["Wait till dark", "Slice thinly", "Slice deeply"] { tab.click(label) }
+  is_named = each(false, true)
+  if is_named { name_egg(tab, "Bone Chimes") }
+  played = saved_journal(tab)
+
+  // It's still on the fourth egg, or has dealt a fifth of its own.
+  is_pressed = each(false, true)
+  older: Text = if is_pressed { hailed_fifth.replace("hail", "sun") } else { named_game(4, :wind) }
+  back_up_without_hail(tab, older)
+  if is_pressed {
+    tab.store(:local, "journal", older)
+    expect saved_journal(tab) == played
+    back_up_without_hail(tab, older)
+  }
+
+  next = after_crash(tab, older)
+  expect saved_journal(next) == played and backup(next) == played
+  if is_named { expect has_fair_and_hail_marks(next) }
+}
+
+test "a move on a hail egg counts, though a tab from before hail has backed up another egg" {
+  tab = open_save(hailed_fifth)
+  back_up_without_hail(tab, hailed_fifth.replace("hail", "sun"))
+  tab.click("Warm it")
+  expect tab.texts(css(".weather, .result")) == ["Weather: Hail", "carrion"]
+}
+
+test "later play in a tab from before hail is kept, if it lacks no species or mark" {
+  tab = open_save(frosted_ninth)
+  later = frosted_ninth.replace("9", "12").replace("frost", "sun")
+  back_up_without_hail(tab, later)
+  expect saved_journal(after_crash(tab, frosted_ninth)) == json.decode<Journal>(later)
+}
+
+test "the second copy from before hail still mends a backup that was stripped of its weather" {
+  tab = open_tab("/")
+  tab.store_file("journal.weather", frosted_ninth)
+  tab.store_file("journal", frosted_ninth.replace(`,"weather":"frost"`, ""))
+  tab.reload()
+  expect tab.texts(css(".egg-number, .weather")) == ["Egg no. 9", "Weather: Frost"]
 }
