@@ -131,7 +131,8 @@ action keep_in_step(was_cleared: Bool = false) {
 // Restores the save if it lacks any of the backup's play, and otherwise backs it up. Returns false
 // if the browser won't read or write the backup. One that it won't read is never overwritten.
 fn reconcile() -> Bool {
-  (is_available, text) = await read_file(save_key)
+  ((is_available, text), second_copy) =
+    await all(() => await read_file(save_key), () => await read_second_copy())
   if @is_loading and @saved.found is none {
     @load_loss = loss_in([Storage.get(:local, save_key), text].filter_map(found => found))
   }
@@ -139,7 +140,7 @@ fn reconcile() -> Bool {
   if not is_available { return false }
   backup = json.try_decode<Journal>(text else "")
   if backup is some(kept) {
-    (true, second_text) = await read_second_copy() else return false
+    (true, second_text) = second_copy else return false
     second = json.try_decode<Journal>(second_text else "")
     if kept.lacks_weather() {
       restore(second)
