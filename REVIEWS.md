@@ -70,3 +70,89 @@ Each of these is a gap that README.md names or allows. I tried each, and it coul
 In a scratch copy, `stet prove` still passed after each of two slips, so README.md now calls these
 only tested. One had the build play its hail rounds in fair weather. The other ignored the backup's
 second copy, unless the backup had been stripped of its weather.
+
+## 2027-01-08, of c62504d
+
+I looked where the review above didn't, and found five bugs. The first comes in ordinary play on a
+slow phone, the next three need a damaged file on disk, and the last is only a matter of looks. The
+code hasn't changed since that review, so its bugs and questions still stand.
+
+### What I tried
+
+All of it was on the built page, in Chromium.
+
+- Double taps and clicks with the processor slowed, and on "Name it", "Commit to this name", "Skip
+  ahead", "Close" and a dialog's backdrop. Enter and Space held down.
+- The backup's own files on disk, cut short, emptied, zeroed or deleted. A quota that runs out, and
+  is then raised.
+- Thirty kills, each within 200 ms of a move. None lost an earlier move or damaged a file.
+- Three tabs that pressed within 60 ms of each other, over 30 eggs. They always came to agree, and
+  lost no mark.
+- The Back button to a cached page, a frozen tab, a private window, plain HTTP and a subfolder.
+- The table, sorted 250 times during play, against the species' traits. Fourteen hatchings, which
+  all stayed in the frame. 120 eggs without a reload, in which the heap stayed under 10 MB.
+- Dark mode, forced colors, large text, and a window as small as 400% zoom leaves.
+
+I didn't try a real phone, other browsers, a screen reader or a power cut.
+
+### Bugs
+
+For bugs 2 to 4, stop the browser, and damage a file by hand. The two newest files in the profile's
+Default/IndexedDB/*.indexeddb.blob/1/00/ are the backup ("journal", the higher number in hex) and
+its second copy ("journal.hail").
+
+**1. On a slow phone, a double tap on "Find another egg" runs a test on the new egg.**
+
+- Input: Emulate a touch screen of 390×844, with the processor slowed four times
+  (`Emulation.setCPUThrottlingRate`). The egg is Bone Chimes, in hail. Wait till dark, slice thinly,
+  slice deeply, name it and skip ahead. Tap the left half of "Find another egg", at (135, 735),
+  twice, 200 ms apart. Send the second tap without waiting for the page to answer the first.
+- Right answer: The next egg is whole, as it is at full speed, and as the test "the next egg is
+  whole, even if its button is double-clicked" expects. The player never saw the card, and a portion
+  never comes back.
+- What it did: It ran "Wait till dark" on the new egg. In sun, that opening can force a guess. It
+  happened in all 16 tries at four or six times slower, in none of 24 at up to three times, and
+  never with a mouse. At 15 times slower, a double tap on a species' "Close" also ran a test, and
+  once a double tap in the guide named the egg.
+
+**2. With its second copy cut short, a sound backup is ignored.**
+
+- Input: The egg is Bone Chimes, in fair weather, after "Wait till dark". Leave it for seven
+  seconds, stain it, and kill the browser five seconds later. Cut the second copy's file to 40
+  bytes. Open the page, and slice thinly.
+- Right answer: The egg is stained, and the slice is refused, as it is when no file is cut. The
+  backup was readable and had the stain, and SPEC.md says that a spoiled trait never becomes
+  readable again.
+- What it did: The stain was gone, and the slice gave "Held up to the light, the flesh is ivory."
+  The only notice was "Your game couldn't be backed up".
+- It can hide a whole collection too. On egg no. 9, with two collected, cut both the save and the
+  second copy's file to 40 bytes. README.md says that the backup is then used. The page showed "Egg
+  no. 1" and "Collected: 0", with no notice until the next move.
+
+**3. An empty backup file leaves the page blank, on every visit.**
+
+- Input: Wait till dark, and close the browser. Cut either file to 0 bytes, and open the page.
+- Right answer: The game goes on from the save, which is sound. README.md says that if only one of
+  the save and its backup is damaged, the other is used. This isn't the browser that never answers,
+  in the questions above: the backup's `text()` failed promptly, with NotReadableError.
+- What it did: The page was still blank after 90 seconds, and again after restarting the browser.
+
+**4. Once a backup file is cut short or deleted, the game is never backed up again.**
+
+- Input: The egg is Bone Chimes, in fair weather, untouched. Close the browser, and cut the backup's
+  file to 40 bytes. Visit twice, closing the browser each time. On a third visit, wait till dark,
+  stain it seven seconds later, and kill the browser ten seconds after that. Open the page, and
+  slice thinly.
+- Right answer: README.md says that the save is used "with no notice". Later moves are backed up, as
+  they are if the file is filled with zeros, so the slice is refused.
+- What it did: Each visit said "Your game couldn't be backed up", and neither copy was written
+  again. The crash undid the stain, and the slice gave "ivory". The notice is just as lasting if the
+  backup's file is deleted, or the second copy's is cut short.
+
+**5. The guide's traits run into each other on a narrow phone, or with large text.**
+
+- Input: The egg is Electric Eel, in fair weather. Slice thinly, which leaves ten, in a window
+  that's 320 wide. Or do so at 1366×768, with the browser's font size set to 24.
+- Right answer: Each species' traits stay in its own column, since the player has to compare them.
+- What it did: At 320, Brass Fishhook's "speckled" was printed over the "Tips" of Lion's Tail. Words
+  ran 9 px into the next column there, and 24 px with the large text. At 360 wide they fit.
