@@ -705,3 +705,48 @@ test "the second copy from before hail still mends a backup that was stripped of
   tab.reload()
   expect tab.texts(css(".egg-number, .weather")) == ["Egg no. 9", "Weather: Frost"]
 }
+
+// Opens the page with these three copies of the game.
+fn open_copies(save: Text?, backed_up: Text?, second: Text?) -> BrowserTab {
+  tab = open_tab("/")
+  tab.store_file("journal", backed_up?.bytes)
+  tab.store_file("journal.hail", second?.bytes)
+  after_crash(tab, save)
+}
+
+const identified_fifth = `{"round":{"species":"ossea","specimen":{"tests":["short_wait","thin_slice","deep_slice"],"weather":"hail"},"named":"ossea"},"egg_number":5,"collection":["ossea"],"marks":[["ossea",["hail"]]]}`
+const identified_eighth = `{"round":{"species":"episcopi","specimen":{"tests":["warm","long_wait","deep_slice"],"weather":"frost"},"named":"episcopi"},"egg_number":8,"collection":["porcelli","lemurum","episcopi"],"marks":[["porcelli",["frost"]],["lemurum",["sun"]],["episcopi",["frost"]]]}`
+
+test "a save and a backup that have gone different ways keep both collections, and the later egg" {
+  set_time_limit(120s)
+  var tab = open_copies(identified_eighth, identified_fifth, identified_fifth)
+  match each("nothing", "reload", "crash") {
+    "reload" => tab.reload()
+    "crash" => tab = after_crash(tab, identified_eighth)
+    else => {}
+  }
+
+  expect tab.texts(css(".egg-number, .weather, .notice, .outcome"))
+    == ["Egg no. 8", "Weather: Frost", "Identified beyond doubt!"]
+  expect tab.is_visible("Collected: 4") and tab.is_visible("Weather marks: 4 of 192")
+  expect saved_journal(tab).marks_of(:ossea) == [:hail]
+}
+
+test "on one egg number, the backup's egg is kept with the save's collection" {
+  set_time_limit(120s)
+  stained = json.encode(journal_after(:ossea, [:short_wait, :stain])).replace(":1,", ":5,")
+  named = identified_fifth.replace("hail", "fair")
+  tab = open_copies(named, stained, each(some(stained), none))
+  expect tab.texts(css(".egg-number, .result, .tally strong"))
+    == ["Egg no. 5", "green", "dark", "7"]
+  expect tab.is_visible("Collected: 1") and earned_marks(tab) == ["fair"]
+}
+
+test "a collection that's rescued from a damaged save joins the backup's, under the notice" {
+  set_time_limit(120s)
+  tab = open_copies(with_bad_egg(identified_eighth), identified_fifth, identified_fifth)
+  expect tab.texts(css(".egg-number, .notice"))
+    == ["Egg no. 9", "Your last egg couldn't be read, so here is another. Your collection is safe."]
+  tab.click("Warm it")
+  expect tab.is_visible("Collected: 4") and earned_marks(tab) == ["sun", "frost", "frost", "hail"]
+}
