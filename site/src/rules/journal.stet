@@ -131,21 +131,55 @@ pub proof fn play_goes_one_way(first: Journal, second: Journal, third: Journal) 
   }
 }
 
+// Whether this has each species and mark of the two copies, and no others.
+spec fn Journal.has_finds_of(self, one: Journal, other: Journal) -> Bool {
+  every species: Species {
+    @collection.has(species) == (one.collection.has(species) or other.collection.has(species))
+      and every weather: Weather {
+        if @has_mark(species, weather) {
+          one.has_mark(species, weather) or other.has_mark(species, weather)
+        } else {
+          not one.vouches_for(species, weather, other)
+            and not other.vouches_for(species, weather, one)
+        }
+      }
+  }
+}
+
+// A copy that's been stripped of its marks reads as if each were fair, so it's believed only about
+// species that the other copy lacks.
+spec fn Journal.vouches_for(self, species: Species, weather: Weather, other: Journal) -> Bool {
+  @has_mark(species, weather)
+    and not (@lacks_weather() and not other.lacks_weather() and other.collection.has(species))
+}
+
 // The game to go on with. A crash leaves the save behind its backup, and a quick reload can leave
 // it ahead. If they've gone different ways, it's because someone played on an old save.
 pub fn Journal.or_backup(self, backup: Journal) -> Journal {
-  claim result == self or (result == backup and not @follows(backup))
+  claim if @follows(backup) { result == self }
+  claim result.has_finds_of(self, backup)
 
-  // Whatever the save holds, it takes back no species, mark, egg or damage that's backed up.
-  claim every species in backup.collection { result.collection.has(species) }
+  // The later egg is played on. Of two with one number, it's the save's only if that has all the
+  // play of the backup's.
+  claim result.egg_number == max(@egg_number, backup.egg_number)
+  claim result.round
+    == if @egg_number > backup.egg_number or @has_egg_of(backup) { @round } else { backup.round }
+
+  // Whatever the save holds, it takes back no mark or damage that's backed up.
   claim every species: Species {
     every weather: Weather {
       if backup.has_mark(species, weather) { result.has_mark(species, weather) }
     }
   }
 
-  claim result.egg_number >= backup.egg_number
   claim if result.egg_number == backup.egg_number { result.round.continues(backup.round) }
+
+  // A save that may have been stripped adds no mark to a species that's backed up.
+  claim if @lacks_weather() and not @follows(backup) {
+    every species in backup.collection {
+      result.has_mark(species, :fair) == backup.has_mark(species, :fair)
+    }
+  }
 
   if @follows(backup) { self } else { backup }
 }
@@ -157,16 +191,28 @@ pub fn Journal.lacks_weather(self) -> Bool {
 
 // The game to go on with, when the backup may have been stripped by such a page in another tab.
 pub fn Journal.or_stripped_backup(self, backup: Journal) -> Journal {
+  require backup.lacks_weather()
+
   claim if @lacks_weather() { result == @or_backup(backup) }
+  claim result.has_finds_of(self, backup)
 
-  // It takes back no species or mark, and doesn't change this egg's weather or mend it.
-  claim if not @lacks_weather() { result.follows(self) }
-
-  // Later eggs that were played in that tab are kept, with their species.
-  claim if backup.egg_number > @egg_number
-      and @collection.all(species => backup.collection.has(species)) {
-    result.round == backup.round and result.collection == backup.collection
+  // It adds no mark to a species that the save has.
+  claim if not @lacks_weather() {
+    every species in @collection {
+      every weather: Weather {
+        result.has_mark(species, weather) == @has_mark(species, weather)
+      }
+    }
   }
+
+  // Stripping does nothing to a fair egg, so only one that has other weather is protected.
+  claim result.egg_number == max(@egg_number, backup.egg_number)
+  claim result.round
+    == if @egg_number == backup.egg_number and @round.specimen.weather != :fair {
+      @round
+    } else {
+      @or_backup(backup).round
+    }
 
   if @lacks_weather() { return @or_backup(backup) }
   mended = Journal { ..backup, marks: copy @marks }
