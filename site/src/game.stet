@@ -3,7 +3,7 @@
 import json
 import storage
 import ./hatching
-import ./rules/journal { Journal, Move }
+import ./rules/journal { Journal, Move, rescue }
 import ./rules/loss { Loss, loss_in }
 import ./rules/species { Species, dealt_in }
 import ./rules/specimen { Test, portion_count }
@@ -128,28 +128,23 @@ action keep_in_step(was_cleared: Bool = false) {
   @is_loading = false
 }
 
-// Restores the save if it lacks any of the backup's play, and otherwise backs it up. Returns false
-// if the browser won't read or write the backup. One that it won't read is never overwritten.
+// Gives the save any play that only the backup has, and then backs it up. Returns false if the
+// browser won't read or write the backup. One that it won't read is never overwritten.
 fn reconcile() -> Bool {
-  ((is_available, text), second_copy) =
+  ((is_available, text), (is_second_available, second_text)) =
     await all(() => await read_file(save_key), () => await read_second_copy())
+  backup = json.try_decode<Journal>(text else "")
+  second = json.try_decode<Journal>(second_text else "")
   if @is_loading and @saved.found is none {
-    @load_loss = loss_in([Storage.get(:local, save_key), text].filter_map(found => found))
+    @load_loss = match loss_in([Storage.get(:local, save_key), text].filter_map(found => found)) {
+      some(:egg(remains)) => :egg(rescue(remains, backup, second))
+      other => other
+    }
   }
 
-  if not is_available { return false }
-  backup = json.try_decode<Journal>(text else "")
-  if backup is some(kept) {
-    (true, second_text) = second_copy else return false
-    second = json.try_decode<Journal>(second_text else "")
-    if kept.lacks_weather() {
-      restore(second)
-      if @saved.value.or_stripped_backup(kept) != @saved.value {
-        @saved.change(journal => journal = journal.or_stripped_backup(kept))
-      }
-    } else {
-      restore(kept.or_backup(second else kept))
-    }
+  if not is_available or (backup is not none and not is_second_available) { return false }
+  if @saved.value.or_backups(backup, second) != @saved.value {
+    @saved.change(journal => journal = journal.or_backups(backup, second))
   }
 
   latest = @saved.found else return true
@@ -157,12 +152,6 @@ fn reconcile() -> Bool {
   is_damaged = text is not none and backup is none
   if is_damaged and not await write_file("{save_key}.unread", text) { return false }
   await write_backup(json.encode(latest))
-}
-
-fn restore(backup: Journal?) {
-  if backup is some(kept) and not @saved.value.follows(kept) {
-    @saved.change(journal => journal = journal.or_backup(kept))
-  }
 }
 
 // The second copy goes first, so that it's never from an earlier game than the backup.

@@ -691,7 +691,7 @@ test "a move on a hail egg counts, though a tab from before hail has backed up a
   expect tab.texts(css(".weather, .result")) == ["Weather: Hail", "carrion"]
 }
 
-test "later play in a tab from before hail is kept, if it lacks no species or mark" {
+test "later play in a tab from before hail is kept" {
   tab = open_save(frosted_ninth)
   later = frosted_ninth.replace("9", "12").replace("frost", "sun")
   back_up_without_hail(tab, later)

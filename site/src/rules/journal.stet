@@ -1,7 +1,7 @@
 // All that's kept between visits: the current egg, the species that have been identified, and the
 // weathers that they were identified in.
 import json { Json }
-import ./loss { Loss }
+import ./loss { Loss, Remains }
 import ./round { Round }
 import ./species { Species }
 import ./specimen { Test }
@@ -181,7 +181,67 @@ pub fn Journal.or_backup(self, backup: Journal) -> Journal {
     }
   }
 
-  if @follows(backup) { self } else { backup }
+  if @follows(backup) { return copy self }
+  saved = if @lacks_weather() { @without_finds_of(backup) } else { copy self }
+  if @egg_number > backup.egg_number or @has_egg_of(backup) {
+    saved.with_finds_of(backup)
+  } else {
+    backup.with_finds_of(saved)
+  }
+}
+
+// This game, with the other's species and marks too.
+fn Journal.with_finds_of(self, other: Journal) -> Journal {
+  claim result.round == @round and result.egg_number == @egg_number
+  claim every species: Species {
+    result.collection.has(species) == (@collection.has(species) or other.collection.has(species))
+      and every weather: Weather {
+        result.has_mark(species, weather)
+          == (@has_mark(species, weather) or other.has_mark(species, weather))
+      }
+  }
+
+  var joined = copy self
+  for species in other.collection {
+    invariant every one: Species {
+      spec is_joined = other.collection.has(one) and not _rest.has(one)
+      joined.collection.has(one) == (@collection.has(one) or is_joined) and every weather: Weather {
+        joined.has_mark(one, weather)
+          == (@has_mark(one, weather) or (is_joined and other.has_mark(one, weather)))
+      }
+    }
+
+    joined = joined.with_find(species, other.marks_of(species))
+  }
+
+  joined
+}
+
+fn Journal.with_find(self, species: Species, earned: [Weather]) -> Journal {
+  claim result.round == @round and result.egg_number == @egg_number
+  claim every one: Species {
+    result.collection.has(one) == (@collection.has(one) or one == species)
+      and every weather: Weather {
+        result.has_mark(one, weather)
+          == (@has_mark(one, weather) or (one == species and earned.has(weather)))
+      }
+  }
+
+  if @collection.has(species) and earned.all(weather => @has_mark(species, weather)) {
+    return copy self
+  }
+
+  var joined = copy self
+  joined.marks[species] =
+    Weather.all.filter(weather => @has_mark(species, weather) or earned.has(weather))
+  joined.collection.add(species)
+  joined
+}
+
+fn Journal.without_finds_of(self, other: Journal) -> Journal {
+  var rest = copy self
+  rest.collection.retain(species => not other.collection.has(species))
+  rest
 }
 
 // A page from before there was weather leaves any game like this when it saves it or backs it up.
@@ -208,15 +268,37 @@ pub fn Journal.or_stripped_backup(self, backup: Journal) -> Journal {
   // Stripping does nothing to a fair egg, so only one that has other weather is protected.
   claim result.egg_number == max(@egg_number, backup.egg_number)
   claim result.round
-    == if @egg_number == backup.egg_number and @round.specimen.weather != :fair {
-      @round
-    } else {
-      @or_backup(backup).round
-    }
+    == if @egg_number > backup.egg_number
+        or @has_egg_of(backup)
+        or (@egg_number == backup.egg_number and @round.specimen.weather != :fair) {
+          @round
+        } else {
+          backup.round
+        }
 
   if @lacks_weather() { return @or_backup(backup) }
-  mended = Journal { ..backup, marks: copy @marks }
-  if mended.follows(self) { mended } else { copy self }
+  rest = backup.without_finds_of(self)
+  if @egg_number == backup.egg_number and @round.specimen.weather != :fair {
+    @with_finds_of(rest)
+  } else {
+    @or_backup(rest)
+  }
+}
+
+// The game to go on with, given whichever of the backup and its second copy are sound.
+pub fn Journal.or_backups(self, backup: Journal?, second: Journal?) -> Journal {
+  kept = backup else return copy self
+  if kept.lacks_weather() {
+    (if second is some(other) { @or_backup(other) } else { copy self }).or_stripped_backup(kept)
+  } else {
+    @or_backup(kept.or_backup(second else kept))
+  }
+}
+
+// What's left of a damaged copy, with the species and marks of sound ones on earlier eggs.
+pub fn rescue(remains: Remains, backup: Journal?, second: Journal?) -> Remains {
+  joined = Journal.after(:egg(remains), Species.all).or_backups(backup, second)
+  Remains { egg_number: remains.egg_number, collection: joined.collection, marks: joined.marks }
 }
 
 pub type Move = run(Test) | name(Species) | find_egg(draws: List<Species>, shift: Shift)

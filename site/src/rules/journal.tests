@@ -37,11 +37,13 @@ test "a damaged egg can't be swapped for a fresh one before it's named" {
   expect journal.round.specimen.tests == [:stain] and journal.egg_number == 1
 }
 
-test "a save that's a whole egg ahead still gives way to a backup with a species that it lacks" {
+test "a save that's a whole egg ahead keeps its egg, and gains a species that only the backup has" {
   var other = Journal(:ossea)
   other.name(:ossea)
   other.find_egg([:avari], 1)
-  expect other.or_backup(with_bone_chimes_identified()) == with_bone_chimes_identified()
+  joined = other.or_backup(with_bone_chimes_identified())
+  expect joined.round == Round(:avari) and joined.egg_number == 2
+  expect joined.collection == Set.of([Species.ossea]) and joined.marks_of(:ossea) == [:fair]
 }
 
 test "the egg that replaces a lost one is a new species if one was drawn" {
@@ -103,7 +105,7 @@ test "a species has a mark for just the weathers that it was identified in" (
   }
 }
 
-test "a save that's a whole egg ahead still gives way to a backup with a mark that it lacks" {
+test "a save that's a whole egg ahead gains a mark that only the backup has" {
   var backup = with_bone_chimes_identified()
   _ = go_on(edit backup, 1)
   _ = go_on(edit backup, 1)
@@ -112,4 +114,33 @@ test "a save that's a whole egg ahead still gives way to a backup with a mark th
   _ = go_on(edit other, 1)
   expect other.collection == backup.collection and other.egg_number > backup.egg_number
   expect other.or_backup(backup).marks_of(:ossea) == [:fair, :sun]
+}
+
+test "a backup with a species that the save lacks doesn't mend the egg that they share" {
+  var backup = with_bone_chimes_identified(), saved = Journal(:ossea)
+  _ = go_on(edit backup, 1)
+  _ = go_on(edit saved, 1)
+  saved.run(:stain)
+  joined = saved.or_backup(backup)
+  expect joined.round == saved.round and joined.collection == backup.collection
+}
+
+test "a copy that's been stripped of its marks earns no fair one, whichever egg it's on" {
+  var marked = Journal(:ossea)
+  _ = go_on(edit marked, 1)
+  _ = go_on(edit marked, 1)
+  identify(edit marked)
+  stripped = Journal {
+    round: Round(:avari),
+    egg_number: each(2, 3, 4),
+    collection: Set.of([Species.ossea, :lugens]),
+  }
+
+  joined = match each("save", "backup", "both") {
+    "save" => stripped.or_backups(marked, marked)
+    "backup" => marked.or_backups(stripped, none)
+    else => stripped.or_backups(stripped, marked)
+  }
+
+  expect joined.marks_of(:ossea) == [:sun] and joined.marks_of(:lugens) == [:fair]
 }
