@@ -1,4 +1,5 @@
 """Drives the built site in a real Chromium, for the scripts in this folder."""
+import contextlib
 import functools
 import http.server
 import json
@@ -31,16 +32,26 @@ class Browser:
         return self
 
     def __exit__(self, *_):
-        os.killpg(self.process.pid, signal.SIGKILL)
+        with contextlib.suppress(ProcessLookupError):
+            os.killpg(self.process.pid, signal.SIGKILL)
         self.process.wait()
 
-    def call(self, method, **params):
+    def close(self):
+        """Quits as a person would, so that the save is written out. Otherwise it's killed."""
+        self.session = None
+        self.send("Browser.close")
+        self.process.communicate(timeout=30)
+
+    def send(self, method, **params):
         self.calls += 1
         request = {"id": self.calls, "method": method, "params": params}
         if self.session:
             request["sessionId"] = self.session
         self.process.stdin.write(json.dumps(request).encode() + b"\0")
         self.process.stdin.flush()
+
+    def call(self, method, **params):
+        self.send(method, **params)
         while True:
             message = json.loads(b"".join(iter(self.next_byte, b"\0")))
             if message.get("id") == self.calls:
@@ -65,6 +76,12 @@ class Browser:
         self.call("Page.enable")
         self.call("Page.addScriptToEvaluateOnNewDocument", source=first)
         self.call("Page.navigate", url=url)
+
+    def visit_with(self, url, save):
+        """Opens the page with this text as its save."""
+        self.visit(url, first=f"""
+            if (!sessionStorage.isSet) localStorage.journal = {json.dumps(save)}
+            sessionStorage.isSet = true""")
 
     def press(self, label):
         self.wait_for(pressing(label))

@@ -1,0 +1,70 @@
+#!/usr/bin/env python3
+"""Damages the backup's own files on disk, which no page test can do."""
+import glob
+import json
+import os
+import time
+
+from chromium import Browser, run_checks
+
+BACKUP, SECOND_COPY = -1, -2
+
+
+def ninth_egg(*tests):
+    return json.dumps({
+        "round": {"species": "ossea", "specimen": {"tests": tests}},
+        "egg_number": 9,
+        "collection": ["avari", "lugens"],
+        "marks": [["avari", ["sun"]], ["lugens", ["hail"]]],
+    })
+
+
+def file_of(profile, copy):
+    """Chromium numbers its files in hex as they're written, and the backup is written last."""
+    files = glob.glob(f"{profile}/Default/IndexedDB/*.blob/*/*/*")
+    return sorted(files, key=lambda path: int(os.path.basename(path), 16))[copy]
+
+
+def empty(path):
+    os.truncate(path, 0)
+
+
+def expect_game(browser, species_left):
+    browser.expect("Egg no. 9", "Collected: 2", f"{species_left} of 40 still possible")
+    assert not browser.run("document.querySelector('.notice')?.innerText"), "there's a notice"
+
+
+def expect_stain(browser):
+    expect_game(browser, 7)
+    browser.press("Slice thinly")
+    browser.expect("Spoiled by the dye", "3 portions to spare")
+
+
+def stain_and_crash(browser):
+    # Chromium writes out its first change after five seconds, and then waits a minute.
+    time.sleep(7)
+    browser.press("Stain it")
+    time.sleep(5)
+
+
+def back_up(url, profile, save):
+    with Browser(profile) as browser:
+        browser.visit_with(url, save)
+        browser.expect("Egg no. 9")
+        browser.close()
+
+
+def an_empty_backup_is_made_again(url, profile):
+    back_up(url, profile, ninth_egg("short_wait"))
+    empty(file_of(profile, BACKUP))
+    with Browser(profile) as browser:
+        browser.visit(url)
+        expect_game(browser, 14)
+        stain_and_crash(browser)
+
+    with Browser(profile) as browser:
+        browser.visit(url)
+        expect_stain(browser)
+
+
+run_checks(an_empty_backup_is_made_again)
