@@ -1,9 +1,10 @@
 #!/usr/bin/env python3
 """Damages the backup's own files on disk, which no page test can do."""
-import glob
 import json
 import os
+import shutil
 import time
+from pathlib import Path
 
 from chromium import Browser, run_checks
 
@@ -21,12 +22,20 @@ def ninth_egg(*tests):
 
 def file_of(profile, copy):
     """Chromium numbers its files in hex as they're written, and the backup is written last."""
-    files = glob.glob(f"{profile}/Default/IndexedDB/*.blob/*/*/*")
-    return sorted(files, key=lambda path: int(os.path.basename(path), 16))[copy]
+    files = Path(profile).glob("Default/IndexedDB/*.blob/*/*/*")
+    return sorted(files, key=lambda path: int(path.name, 16))[copy]
 
 
 def empty(path):
     os.truncate(path, 0)
+
+
+def cut_short(path):
+    os.truncate(path, 40)
+
+
+def zero(path):
+    path.write_bytes(bytes(path.stat().st_size))
 
 
 def expect_game(browser, species_left):
@@ -67,4 +76,18 @@ def an_empty_backup_is_made_again(url, profile):
         expect_stain(browser)
 
 
-run_checks(an_empty_backup_is_made_again)
+def any_damaged_file_is_made_again(url, folder):
+    back_up(url, f"{folder}/sound", ninth_egg("short_wait"))
+    sound = file_of(f"{folder}/sound", BACKUP).read_bytes()
+    for damage in [empty, cut_short, zero, os.remove]:
+        for copy in [BACKUP, SECOND_COPY]:
+            profile = shutil.copytree(f"{folder}/sound", f"{folder}/{damage.__name__}{copy}")
+            damage(file_of(profile, copy))
+            with Browser(profile) as browser:
+                browser.visit(url)
+                expect_game(browser, 14)
+            for remade in [BACKUP, SECOND_COPY]:
+                assert file_of(profile, remade).read_bytes() == sound, f"not remade in {profile}"
+
+
+run_checks(an_empty_backup_is_made_again, any_damaged_file_is_made_again)

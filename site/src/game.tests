@@ -750,3 +750,18 @@ test "a collection that's rescued from a damaged save joins the backup's, under 
   tab.click("Warm it")
   expect tab.is_visible("Collected: 4") and earned_marks(tab) == ["sun", "frost", "frost", "hail"]
 }
+
+test "a damaged or missing file is made again as the page opens, with no notice" {
+  set_time_limit(120s)
+  damaged: Text? = each(none, some(""), some(with_bad_egg(identified_eighth)))
+  tab = if each(true, false) {
+    open_copies(identified_eighth, damaged, identified_eighth)
+  } else {
+    open_copies(identified_eighth, identified_eighth, damaged)
+  }
+
+  expect tab.texts(css(".egg-number, .notice")) == ["Egg no. 8"]
+  for name in ["journal", "journal.hail"] {
+    expect json.try_decode<Journal>(tab.stored_file(name)?.text() else "") == saved_journal(tab)
+  }
+}
