@@ -1,5 +1,6 @@
 // The page's state. The journal is saved after every move, so a reload doesn't mend the egg. A
 // killed browser can lose a minute of such saves, so it's backed up in a file too.
+import browser
 import json
 import storage
 import ./hatching
@@ -129,7 +130,7 @@ action keep_in_step(was_cleared: Bool = false) {
 }
 
 // Gives the save any play that only the backup has, and then backs it up. Returns false if the
-// browser won't read or write the backup. One that it won't read is never overwritten.
+// browser won't read or write the backup. One that it refuses is never overwritten.
 fn reconcile() -> Bool {
   ((is_available, text), (is_second_available, second_text)) =
     await all(() => await read_file(save_key), () => await read_second_copy())
@@ -142,15 +143,15 @@ fn reconcile() -> Bool {
     }
   }
 
-  if not is_available or (backup is not none and not is_second_available) { return false }
+  if not is_available or not is_second_available { return false }
   if @saved.value.or_backups(backup, second) != @saved.value {
     @saved.change(journal => journal = journal.or_backups(backup, second))
   }
 
   latest = @saved.found else return true
-  if latest == backup { return true }
-  is_damaged = text is not none and backup is none
-  if is_damaged and not await write_file("{save_key}.unread", text) { return false }
+  if latest == backup and latest == second { return true }
+  has_unread_text = backup is none and not (text else "").is_empty()
+  if has_unread_text and not await write_file("{save_key}.unread", text) { return false }
   await write_backup(json.encode(latest))
 }
 
@@ -170,13 +171,13 @@ fn read_second_copy() -> (Bool, Text?) {
   if found is (true, none) { await read_file(older_second_key) } else { found }
 }
 
-// Whether the browser answered, and the text if there's such a file.
+// Whether the browser allowed it, and the text if there's such a file. One that's listed but can't
+// be read is damaged, and counts as empty.
 fn read_file(name: Str) -> (Bool, Text?) {
   match await Storage.get_file(name) {
-    :found(file) => {
-      bytes = await Files.read_bytes(file)
-      (bytes is not none, bytes?.utf8_lossy())
-    }
+    // If the file on disk is shorter than it's listed as, Chromium may never answer `Files` or
+    // `file.text()`. A Response reads it as a stream, which does end.
+    :found(file) => (true, await Response(file).text() catch _ { "" })
     :missing => (true, none)
     :failed(_) => (false, none)
   }
