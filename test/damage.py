@@ -90,4 +90,29 @@ def any_damaged_file_is_made_again(url, folder):
                 assert file_of(profile, remade).read_bytes() == sound, f"not remade in {profile}"
 
 
-run_checks(an_empty_backup_is_made_again, any_damaged_file_is_made_again)
+def a_cut_second_copy_hides_no_stain(url, profile):
+    with Browser(profile) as browser:
+        browser.visit_with(url, ninth_egg("short_wait"))
+        expect_game(browser, 14)
+        stain_and_crash(browser)
+
+    cut_short(file_of(profile, SECOND_COPY))
+    with Browser(profile) as browser:
+        browser.visit(url)
+        expect_stain(browser)
+
+
+def any_one_copy_is_enough(url, folder):
+    save = ninth_egg("short_wait")
+    back_up(url, f"{folder}/sound", save)
+    for index, cut in enumerate([[BACKUP], [SECOND_COPY], [BACKUP, SECOND_COPY]]):
+        profile = shutil.copytree(f"{folder}/sound", f"{folder}/{index}")
+        for copy in cut:
+            cut_short(file_of(profile, copy))
+        with Browser(profile) as browser:
+            browser.visit_with(url, save if len(cut) == 2 else save[:40])
+            expect_game(browser, 14)
+
+
+run_checks(an_empty_backup_is_made_again, any_damaged_file_is_made_again,
+           a_cut_second_copy_hides_no_stain, any_one_copy_is_enough)
