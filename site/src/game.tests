@@ -765,3 +765,23 @@ test "a damaged or missing file is made again as the page opens, with no notice"
     expect json.try_decode<Journal>(tab.stored_file(name)?.text() else "") == saved_journal(tab)
   }
 }
+
+// How a copy may fall short of the newest game.
+type Fault = behind | cut_short | bad_egg
+
+test "whichever copy has the newest game, no fault in the other two hides it" {
+  set_time_limit(300s)
+  newest = frosted_ninth.replace(`"tests":[]`, `"tests":["warm","deep_slice"]`)
+  var copies = List.filled_by(2, _ => match Fault.all[each(0..Fault.all.size)] {
+    :behind => frosted_ninth.replace(`["ossea"]`, "[]")
+    :cut_short => Text(newest[..40])
+    :bad_egg => with_bad_egg(newest)
+  })
+
+  copies.insert(each(0..3), newest)
+
+  tab = open_copies(copies[0], copies[1], copies[2])
+  expect tab.texts(css(".egg-number, .notice, #long_wait .excuse"))
+    == ["Egg no. 9", "Spoiled by the deep slice"]
+  expect tab.is_visible("Collected: 1") and backup(tab) == json.decode<Journal>(newest)
+}

@@ -287,6 +287,32 @@ pub fn Journal.or_stripped_backup(self, backup: Journal) -> Journal {
 
 // The game to go on with, given whichever of the backup and its second copy are sound.
 pub fn Journal.or_backups(self, backup: Journal?, second: Journal?) -> Journal {
+  // A copy that's damaged or missing hides none of these.
+  spec copies = [self, backup else self, second else self]
+  claim every species: Species {
+    result.collection.has(species) == any one in copies { one.collection.has(species) }
+  }
+
+  // No mark is made up, and none is lost, unless its copy may have been stripped.
+  claim every species: Species {
+    every weather: Weather {
+      if result.has_mark(species, weather) {
+        any one in copies { one.has_mark(species, weather) }
+      } else {
+        every one in copies { not one.has_mark(species, weather) or one.lacks_weather() }
+      }
+    }
+  }
+
+  // The egg is the latest, and if one copy has all the others' damage to it, none of that is undone.
+  claim every one in copies { result.egg_number >= one.egg_number }
+  claim any one in copies { result.egg_number == one.egg_number and result.round == one.round }
+  claim every one in copies {
+    if every other in copies { one.egg_number > other.egg_number or one.has_egg_of(other) } {
+      result.round == one.round
+    }
+  }
+
   kept = backup else return copy self
   if kept.lacks_weather() {
     (if second is some(other) { @or_backup(other) } else { copy self }).or_stripped_backup(kept)
