@@ -4,7 +4,7 @@ import browser
 import json
 import storage
 import ./hatching
-import ./rules/journal { Journal, Move, rescue }
+import ./rules/journal { Journal, Move }
 import ./rules/loss { Loss, loss_in }
 import ./rules/species { Species, dealt_in }
 import ./rules/specimen { Test, portion_count }
@@ -134,20 +134,24 @@ action keep_in_step(was_cleared: Bool = false) {
 fn reconcile() -> Bool {
   ((is_available, text), (is_second_available, second_text)) =
     await all(() => await read_file(save_key), () => await read_second_copy())
-  backup = json.try_decode<Journal>(text else "")
-  second = json.try_decode<Journal>(second_text else "")
   if @is_loading and @saved.found is none {
-    @load_loss = match loss_in([Storage.get(:local, save_key), text].filter_map(found => found)) {
-      some(:egg(remains)) => :egg(rescue(remains, backup, second))
-      other => other
+    save = Storage.get(:local, save_key)
+
+    // An older page clears the game without knowing of the second copy.
+    if save is none and text is none and is_available {
+      return is_second_available and (second_text is none or await clear_backup())
     }
+
+    @load_loss = loss_in(save, text, second_text)
   }
 
-  if not is_available or not is_second_available { return false }
+  backup = json.try_decode<Journal>(text else "")
+  second = json.try_decode<Journal>(second_text else "")
   if @saved.value.or_backups(backup, second) != @saved.value {
     @saved.change(journal => journal = journal.or_backups(backup, second))
   }
 
+  if not is_available or not is_second_available { return false }
   latest = @saved.found else return true
   if latest == backup and latest == second { return true }
   has_unread_text = backup is none and not (text else "").is_empty()

@@ -531,11 +531,11 @@ test "a second mark for one species is counted, and outlasts a crash" {
   expect has_fair_and_frost_marks(after_crash(tab, unnamed))
 }
 
-test "marks outlast an egg that's unreadable in both copies, and the next egg is fair" {
+test "marks outlast an egg that's unreadable in every copy, and the next egg is fair" {
   set_time_limit(120s)
   (tab, unnamed) = earn_frost_mark()
   named = tab.stored(:local, "journal")
-  tab.store_file("journal", with_bad_egg(named))
+  for name in ["journal", "journal.hail"] { tab.store_file(name, with_bad_egg(named)) }
 
   // A crash may have put back the save from before the name, as well.
   next = after_crash(tab, with_bad_egg(each(named, unnamed)))
@@ -784,4 +784,12 @@ test "whichever copy has the newest game, no fault in the other two hides it" {
   expect tab.texts(css(".egg-number, .notice, #long_wait .excuse"))
     == ["Egg no. 9", "Spoiled by the deep slice"]
   expect tab.is_visible("Collected: 1") and backup(tab) == json.decode<Journal>(newest)
+}
+
+test "a game that an older page has cleared doesn't come back from the second copy" {
+  set_time_limit(120s)
+  tab = open_copies(none, none, identified_eighth)
+  tab.click("Warm it")
+  tab.reload()
+  expect tab.texts(css(".egg-number, .notice")) == ["Egg no. 1"] and tab.is_visible("Collected: 0")
 }

@@ -21,9 +21,9 @@ pub fn open_save(text: Str?) -> BrowserTab {
   tab
 }
 
-// Saves another game, and removes the backup that would bring the last one back.
+// Saves another game, and removes the backups that would bring the last one back.
 pub fn replace_game(tab: BrowserTab, text: Str, is_heard: Bool = true) {
-  tab.store_file("journal", none)
+  for name in ["journal", "journal.hail"] { tab.store_file(name, none) }
   tab.store(:local, "journal", text, is_heard: is_heard)
 }
 

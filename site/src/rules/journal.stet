@@ -304,20 +304,24 @@ pub fn Journal.or_backups(self, backup: Journal?, second: Journal?) -> Journal {
     }
   }
 
-  // The egg is the latest, and if one copy has all the others' damage to it, none of that is undone.
+  // The egg is the latest, and if one copy has all the others' damage to it, none of that is
+  // undone.
   claim every one in copies { result.egg_number >= one.egg_number }
-  claim any one in copies { result.egg_number == one.egg_number and result.round == one.round }
+  claim any one in copies {
+    result.egg_number == one.egg_number and result.round == one.round
+  }
+
   claim every one in copies {
     if every other in copies { one.egg_number > other.egg_number or one.has_egg_of(other) } {
       result.round == one.round
     }
   }
 
-  kept = backup else return copy self
-  if kept.lacks_weather() {
-    (if second is some(other) { @or_backup(other) } else { copy self }).or_stripped_backup(kept)
-  } else {
-    @or_backup(kept.or_backup(second else kept))
+  match (backup, second) {
+    (none, none) => copy self
+    (none, some(other)) => @or_backup(other)
+    (some(kept), _) if kept.lacks_weather() => @or_backup(second else self).or_stripped_backup(kept)
+    (some(kept), _) => @or_backup(kept.or_backup(second else kept))
   }
 }
 

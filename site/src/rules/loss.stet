@@ -1,6 +1,6 @@
 // What can be made of a saved game that can't be read.
 import json { Json }
-import ./journal { Journal }
+import ./journal { Journal, rescue }
 import ./species { Species }
 import ./weather { Weather }
 
@@ -16,12 +16,24 @@ pub Remains is Json
 
 pub type Loss = egg(Remains) | game
 
-// Goes by the copy with the latest egg. A tie goes to a sound one, and then to the one with more
-// marks. It's none if that copy can be read, or if nothing was saved.
-pub fn loss_in(copies: [Text]) -> Loss? {
+// Goes by the copy with the latest egg, but by a damaged file only if neither file is sound. A tie
+// goes to a sound one, and then to the one with more marks. It's none if that copy can be read, or
+// if nothing was saved.
+pub fn loss_in(save: Text?, backup: Text?, second: Text?) -> Loss? {
+  var copies = [backup, second].filter_map(found => found)
+  if copies.any(text => is_sound(text)) { copies.retain(text => is_sound(text)) }
+  if save is some(text) { copies.insert(0, text) }
+
   best = try copies.max_by(text => (number_in(text), is_sound(text), marks_in(text)))
   if is_sound(best) { return none }
-  if json.try_decode<Remains>(best) is some(remains) { :egg(remains) } else { :game }
+  remains = json.try_decode<Remains>(best) else return :game
+  :egg(
+    rescue(
+      remains,
+      json.try_decode<Journal>(backup else ""),
+      json.try_decode<Journal>(second else ""),
+    )
+  )
 }
 
 fn number_in(text: Str) -> Int {
