@@ -1,88 +1,14 @@
 #!/usr/bin/env python3
-"""Taps twice on a phone that's slow to answer, which no page test can be."""
+"""Makes a second tap on whatever the first uncovers, while the page is stuck on the first."""
 import json
 import time
 
-from chromium import Browser, run_checks
-
-
-def hailed_egg(tests, named=None):
-    return json.dumps({
-        "round": {"species": "ossea", "specimen": {"tests": tests, "weather": "hail"}, "named": named},
-        "egg_number": 5,
-        "collection": [],
-    })
-
-
-class Phone(Browser):
-    def open(self, url, save):
-        self.call("Emulation.setDeviceMetricsOverride",
-                  width=390, height=844, deviceScaleFactor=1, mobile=True)
-        self.call("Emulation.setTouchEmulationEnabled", enabled=True)
-        self.visit_with(url, save)
-        self.expect("Egg no. 5")
-
-    def slow_down(self, times):
-        self.call("Emulation.setCPUThrottlingRate", rate=times)
-
-    def box(self, selector):
-        return json.loads(self.run(
-            f"JSON.stringify(document.querySelector({json.dumps(selector)}).getBoundingClientRect())"))
-
-    def middle(self, selector):
-        box = self.box(selector)
-        return box["x"] + box["width"] / 2, box["y"] + box["height"] / 2
-
-    def tap(self, x, y):
-        """Doesn't wait for the page to answer."""
-        self.send("Input.dispatchTouchEvent", type="touchStart", touchPoints=[{"x": x, "y": y}])
-        time.sleep(0.04)
-        self.send("Input.dispatchTouchEvent", type="touchEnd", touchPoints=[])
-
-    def tap_twice(self, x, y, apart=0.2):
-        self.run("window.tapped = []; onmouseup = event => tapped.push(event.target)")
-        self.tap(x, y)
-        time.sleep(apart - 0.04)
-        self.tap(x, y)
-        self.wait_for("tapped.length == 2")
-
-    def line_up(self, in_dialog, on_page):
-        """Scrolls one of the page's controls under one of the dialog's, and gives a point in both."""
-        box = self.box(in_dialog) if in_dialog else {"left": 0, "right": 390, "top": 0, "bottom": 8}
-        return json.loads(self.run(f"""{{
-            const box = {json.dumps(box)}, y = (box.top + box.bottom) / 2
-            JSON.stringify([...document.querySelectorAll({json.dumps(on_page)})].reduce((point, control) => {{
-                if (point) return point
-                scrollBy(0, control.getBoundingClientRect().top + 20 - y)
-                const under = control.getBoundingClientRect()
-                const left = Math.max(box.left, under.left), right = Math.min(box.right, under.right)
-                return left + 10 < right && under.top < y && y < under.bottom && [(left + right) / 2, y]
-            }}, false))
-        }}"""))
-
-
-def the_next_egg_is_whole(url, folder):
-    for times in [4, 6, 15]:
-        with Phone(f"{folder}/{times}") as phone:
-            phone.open(url, hailed_egg(SOLVED, named="ossea"))
-            phone.slow_down(times)
-            button = phone.box(".verdict button")
-            phone.tap_twice(button["x"] + button["width"] / 4, button["y"] + button["height"] / 2)
-            phone.expect("Egg no. 6")
-            left = phone.run("document.querySelector('.portions strong').innerText")
-            assert left == "5 portions to spare", f"a test was run, {times} times slower"
-            phone.expect("40 of 40 still possible")
-
-            card = phone.middle("#short_wait")
-            time.sleep(1)
-            phone.tap(*card)
-            phone.expect("4 portions to spare")
-
+from chromium import run_checks
+from phone import SOLVED, Phone
 
 ENTRY, CARD, NAME_IT = ".possible .entry", ".test[aria-disabled=false]", ".commit"
 COLLECTION, HOW_TO_PLAY = ".mark-total", ".buttons > :last-child"
-CLOSE, COMMIT, BACKDROP = "dialog button", "dialog .primary", None
-SOLVED = ["short_wait", "thin_slice", "deep_slice"]
+CLOSE, COMMIT, BACKDROP = "dialog button", "dialog .primary", "::backdrop"
 
 # The tests so far, what opens the dialog, the controls that the two taps land on, and the seconds
 # between them.
@@ -97,18 +23,34 @@ OVERLAPS = [
 ]
 
 
+def line_up(phone, in_dialog, on_page):
+    """Scrolls one of the page's controls under one of the dialog's, and gives a point in both."""
+    top_edge = {"left": 0, "right": 390, "top": 0, "bottom": 8}
+    box = top_edge if in_dialog == BACKDROP else phone.box(in_dialog)
+    return json.loads(phone.run(f"""(box => {{
+        const y = (box.top + box.bottom) / 2
+        for (const control of document.querySelectorAll({json.dumps(on_page)})) {{
+            scrollBy(0, control.getBoundingClientRect().top + 20 - y)
+            const under = control.getBoundingClientRect()
+            const left = Math.max(box.left, under.left), right = Math.min(box.right, under.right)
+            if (left + 10 < right && under.top < y && y < under.bottom)
+                return JSON.stringify([(left + right) / 2, y])
+        }}
+    }})({json.dumps(box)})"""))
+
+
 def no_second_tap_makes_a_move(url, folder):
     for index, (tests, opener, first, second, apart) in enumerate(OVERLAPS):
         with Phone(f"{folder}/{index}") as phone:
-            phone.open(url, hailed_egg(tests))
+            phone.open(url, tests)
             save = phone.run("localStorage.journal")
             phone.run(f"document.querySelector({json.dumps(opener)}).click()")
             time.sleep(0.5)
             if first == ENTRY:
-                point = phone.line_up(second, first)
+                point = line_up(phone, second, first)
                 phone.press("Close")
             else:
-                point = phone.line_up(first, second)
+                point = line_up(phone, first, second)
             time.sleep(0.6)
 
             # The page is stuck for a second on the first tap, so even a late one is made unseen.
@@ -124,4 +66,4 @@ def no_second_tap_makes_a_move(url, folder):
             phone.wait_for(f"localStorage.journal != {json.dumps(save)}")
 
 
-run_checks(the_next_egg_is_whole, no_second_tap_makes_a_move)
+run_checks(no_second_tap_makes_a_move)

@@ -1,5 +1,6 @@
 import ./game
 import ./hatching
+import ./taps
 import ./views/bench { Bench }
 import ./views/field_guide { FieldGuide }
 import ./views/fungus { Pigments }
@@ -13,12 +14,19 @@ import ./words
 // keeping the save and its backup in step.
 claim never uses Storage.set except [game.make_move, game.keep_in_step]
 
+// No control runs a test or names the egg on the second half of a double tap.
+claim before game.make_move(move) { move is :find_egg(_, _) or taps.is_second_tap returned false }
+
 view Page() {
   if game.is_loading { <div class="loading"></div> } else { <Game/> }
 }
 
 view Game() {
-  <div class="page light">
+  <div
+    class="page light"
+    on.pointerup={taps.hear_pointerup(event)}
+    on.mouseup={taps.hear_mouseup(event)}
+  >
     <Pigments/>
     <Masthead/>
     if game.load_loss is some(loss) { <p class="notice" role="alert">{words.apology(loss)}</p> }

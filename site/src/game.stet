@@ -9,6 +9,7 @@ import ./rules/loss { Loss, loss_in }
 import ./rules/species { Species, dealt_in }
 import ./rules/specimen { Test, portion_count }
 import ./rules/weather { Shift, Weather }
+import ./taps
 
 // More draws make a species that isn't collected yet more likely to be dealt.
 const draws_per_egg = 4
@@ -203,13 +204,17 @@ fn make_move(move: Move) {
   @spare_draws = random_draws(:fair)
 }
 
-pub fn run(test: Test) { make_move(:run(test)) }
+pub fn run(test: Test, click: PointerEvent) {
+  if taps.is_second_tap(click) { return }
+  make_move(:run(test))
+}
 
 pub fn look_up(species: Species?) {
   @bookmark = species.map(chosen => Bookmark { species: chosen, opened_in: @saved.value })
 }
 
-pub fn commit_to(name: Species) {
+pub fn commit_to(name: Species, click: PointerEvent) {
+  if taps.is_second_tap(click) { return }
   make_move(:name(name))
 
   // A tab that was behind has only caught up.

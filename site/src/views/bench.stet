@@ -58,7 +58,7 @@ view TestCard(test: Test) {
     aria-label={test.label}
     aria-describedby="about-{test.name}"
     aria-disabled={@refusal is not none}
-    on.click={game.run(test)}
+    on.click={game.run(test, event)}
     on.pointerenter={game.consider(test)}
     on.pointerleave={game.consider(none)}
     on.focus={game.consider(test)}

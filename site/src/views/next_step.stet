@@ -8,7 +8,7 @@ pub view NextStep() {
   <div class="next-step" aria-live="polite">
     if game.candidates is [only] {
       <p>"Only one species fits the evidence."</p>
-      <button class="commit" on.click={game.commit_to(only)}>"Name it {only.title}"</button>
+      <button class="commit" on.click={game.commit_to(only, event)}>"Name it {only.title}"</button>
     } else if key.advice_for(game.round) is some(advice) {
       <Hint key={game.notes.size} advice={advice}/>
     } else {

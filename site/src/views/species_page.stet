@@ -26,7 +26,9 @@ pub view SpeciesPage(species: Species) {
         if game.round.named is none { <p class="odds">{words.odds(species, game.notes)}</p> }
         <button on.click={game.look_up(none)}>"Close"</button>
         if game.round.named is none and game.candidates.has(species) {
-          <button class="primary" on.click={game.commit_to(species)}>"Commit to this name"</button>
+          <button class="primary" on.click={game.commit_to(species, event)}>
+            "Commit to this name"
+          </button>
         }
       </footer>
     </article>
