@@ -5,8 +5,8 @@ import json
 from chromium import Browser, run_checks
 
 # A word is at fault if it's broken across lines, or isn't all inside its own entry and the guide.
-STRAY_WORDS = """JSON.stringify([...document.querySelectorAll(".guide li")].flatMap(entry => {
-    const boxes = [entry, entry.closest(".guide")].map(box => box.getBoundingClientRect())
+STRAY_WORDS = """JSON.stringify([...document.querySelectorAll(".guide :is(li, td, th)")].flatMap(entry => {
+    const boxes = [entry, entry.closest("table, .guide")].map(box => box.getBoundingClientRect())
     const texts = document.createTreeWalker(entry, NodeFilter.SHOW_TEXT), strays = []
     while (texts.nextNode()) {
         for (const word of texts.currentNode.data.matchAll(/[^\\s-]+/g)) {
@@ -49,4 +49,27 @@ def ten_species_keep_their_traits_apart(url, profile):
             expect_whole_words(browser, width, font_size)
 
 
-run_checks(ten_species_keep_their_traits_apart)
+# Between them, these show each size of entry, and each trait's longest word.
+EGGS = [
+    ("fulminea", []),
+    ("fulminea", ["thin_slice"]),
+    ("fulminea", ["warm"]),
+    ("sepulcralis", ["thin_slice"]),
+    ("sepulcralis", ["warm", "thin_slice"]),
+    ("lucerna", ["thin_slice", "stain"]),
+    ("sepulcralis", ["thin_slice", "deep_slice"]),
+]
+
+
+def every_word_stays_in_its_entry(url, folder):
+    for index, (species, tests) in enumerate(EGGS):
+        with Browser(f"{folder}/{index}") as browser:
+            open_egg(browser, url, species, tests)
+            for layout in ["Plates", "Table"] if not tests else ["Plates"]:
+                browser.press(layout)
+                for font_size in [16, 24, 32]:
+                    for width in [320, 360, 414, 640, 768, 1001, 1200, 1366, 1920]:
+                        expect_whole_words(browser, width, font_size)
+
+
+run_checks(ten_species_keep_their_traits_apart, every_word_stays_in_its_entry)
