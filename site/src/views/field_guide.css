@@ -17,12 +17,22 @@ header :global([role="tablist"]) { margin: 0; border: 0; box-shadow: none; }
 h3 { display: flex; align-items: center; gap: 0.4em; margin: 1rem 0 0.4rem; padding-top: 0.5rem; border-top: 1px solid #d6caab; font-size: 1rem; }
 h3 small { margin-left: auto; color: var(--red-ink); font: italic 0.95rem var(--font-heading); }
 
-ul { display: grid; grid-template-columns: repeat(var(--across), minmax(0, 1fr)); gap: 0.5rem; margin: 0; padding: 0; list-style: none; }
+/* A row has --across entries, or fewer if they'd be narrower than --least, which their words need. */
+ul {
+  --column: max(var(--least), 100% / var(--across) - var(--gutter));
+  display: grid;
+  grid-template-columns: repeat(auto-fill, minmax(min(var(--column), 100%), 1fr));
+  gap: var(--gutter);
+  margin: 0;
+  padding: 0;
+  list-style: none;
+}
+
 li { margin: 0; }
-.thumbnail { --across: 8; }
-.medium { --across: 5; gap: 0.75rem; }
-.large { --across: 3; gap: 1rem; }
-.crossed-off { --across: 10; gap: 0.4rem; }
+.thumbnail { --across: 8; --least: 4.2rem; --gutter: 0.5rem; }
+.medium { --across: 5; --least: 7rem; --gutter: 0.75rem; }
+.large { --across: 3; --least: 7.5rem; --gutter: 1rem; }
+.crossed-off { --across: 10; --least: 3.4rem; --gutter: 0.4rem; }
 
 .entry { position: relative; display: grid; grid-template-columns: minmax(0, 1fr); gap: 0.2rem; width: 100%; padding: 0; background: none; color: inherit; white-space: normal; cursor: pointer; }
 .entry:hover .title { color: var(--red-ink); }
@@ -34,8 +44,8 @@ li { margin: 0; }
 
 .traits { display: grid; font-size: 0.8rem; }
 .large .traits { font-size: 0.9rem; }
-.trait { display: grid; grid-template-columns: 3.1em 1fr; align-items: center; margin: 0 -3px; padding: 0 3px; border-radius: 4px; line-height: 1.45; text-align: start; }
-.trait small { color: var(--faded-ink); font-size: 0.88em; }
+.trait { display: flex; flex-wrap: wrap; align-items: center; margin: 0 -3px; padding: 0 3px; border-radius: 4px; line-height: 1.45; text-align: start; }
+.trait small { min-width: 3.5em; color: var(--faded-ink); font-size: 0.88em; }
 .considered { background: var(--gold); }
 .spoiled { opacity: 0.65; }
 .spoiled small { text-decoration: line-through; }
@@ -53,8 +63,8 @@ li { margin: 0; }
 
 @container (max-width: 560px) {
   .thumbnail { --across: 4; }
-  .medium { --across: 3; gap: 0.75rem 0.4rem; }
+  .medium { --across: 3; --least: 6.3rem; --gutter: 0.4rem; row-gap: 0.75rem; }
   .medium .traits { font-size: 0.72rem; }
-  .large { --across: 2; }
+  .large { --across: 2; --gutter: 0.6rem; row-gap: 1rem; }
   .crossed-off { --across: 5; }
 }
