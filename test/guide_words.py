@@ -4,7 +4,7 @@ import json
 
 from chromium import Browser, run_checks
 
-# A word is at fault if it's broken across lines, or isn't all inside its own entry and the guide.
+# A word is at fault if it's broken across lines, or sticks out of its entry or the guide.
 STRAY_WORDS = """JSON.stringify([...document.querySelectorAll(".guide :is(li, td, th)")].flatMap(entry => {
     const boxes = [entry, entry.closest("table, .guide")].map(box => box.getBoundingClientRect())
     const texts = document.createTreeWalker(entry, NodeFilter.SHOW_TEXT), strays = []
@@ -14,8 +14,8 @@ STRAY_WORDS = """JSON.stringify([...document.querySelectorAll(".guide :is(li, td
             range.setStart(texts.currentNode, word.index)
             range.setEnd(texts.currentNode, word.index + word[0].length)
             const [line, another] = range.getClientRects()
-            if (another || boxes.some(box => line.left < box.left - 1 || line.right > box.right + 1))
-                strays.push(word[0])
+            const sticksOut = box => line.left < box.left - 1 || line.right > box.right + 1
+            if (another || boxes.some(sticksOut)) strays.push(word[0])
         }
     }
     return strays

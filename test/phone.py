@@ -21,8 +21,8 @@ class Phone(Browser):
         self.call("Emulation.setCPUThrottlingRate", rate=times)
 
     def box(self, selector):
-        return json.loads(self.run(
-            f"JSON.stringify(document.querySelector({json.dumps(selector)}).getBoundingClientRect())"))
+        element = f"document.querySelector({json.dumps(selector)})"
+        return json.loads(self.run(f"JSON.stringify({element}.getBoundingClientRect())"))
 
     def middle(self, selector):
         box = self.box(selector)

@@ -58,7 +58,7 @@ def no_second_tap_makes_a_move(url, folder):
                 for (const end = performance.now() + 1000; performance.now() < end;);
             }, { once: true })""")
             phone.tap_twice(*point, apart)
-            assert phone.run("localStorage.journal") == save, f"{second} was pressed, in row {index}"
+            assert phone.run("localStorage.journal") == save, f"{second} was pressed in row {index}"
             assert phone.run(f"!!tapped[1].closest({json.dumps(second)})"), f"row {index} missed"
 
             time.sleep(1)
