@@ -1,5 +1,6 @@
 import json
 import test_tabs { BrowserTab, css, open_blank_tab, open_tab }
+import ./rules/journal { Journal }
 import ./rules/round { Round }
 import ./rules/species { Species }
 import ./rules/weather { Weather }
@@ -25,6 +26,10 @@ pub fn open_save(text: Str?) -> BrowserTab {
 pub fn replace_game(tab: BrowserTab, text: Str, is_heard: Bool = true) {
   for name in ["journal", "journal.hail"] { tab.store_file(name, none) }
   tab.store(:local, "journal", text, is_heard: is_heard)
+}
+
+pub fn saved_journal(tab: BrowserTab) -> Journal {
+  json.decode<Journal>(tab.stored(:local, "journal") else panic("nothing is saved"))
 }
 
 pub fn look_up(tab: BrowserTab, title: Str) { tab.click(css(".entry .title", text: title)) }

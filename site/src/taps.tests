@@ -29,6 +29,20 @@ test "a tap beside the last counts only if it's half a second later, or over 60 
   expect tab.texts(css(".portions strong")) == ["{spare} portions to spare"]
 }
 
+test "each quick tap in a run is dropped, until one comes over half a second after the last" {
+  set_time_limit(120s)
+  tab = open_egg(:submersa)
+  first = tab.bounding_box("Slice thinly")
+  gap = tab.bounding_box("Slice deeply").x - first.x - first.width
+  tap_at(tab, "Slice thinly", first.width - 20.0, 10.0)
+  expect tab.texts(css(".portions strong")) == ["4 portions to spare"]
+  for (pause, spare) in [(400ms, 4), (400ms, 4), (600ms, 2)] {
+    wait(pause)
+    tap_at(tab, "Slice deeply", 50.0 - 20.0 - gap, 10.0)
+    expect tab.texts(css(".portions strong")) == ["{spare} portions to spare"]
+  }
+}
+
 test "a key counts, even just after a double tap" {
   set_time_limit(120s)
   tab = open_egg(:submersa)

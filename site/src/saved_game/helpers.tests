@@ -1,0 +1,19 @@
+import test_tabs { BrowserTab, open_tab }
+import ../helpers { open_save }
+
+pub const egg_lost_notice =
+  "Your last egg couldn't be read, so here is another. Your collection is safe."
+
+// A crash puts back the text that the browser last wrote out, and keeps its files.
+pub fn after_crash(tab: BrowserTab, written_out: Text?) -> BrowserTab {
+  tab.close()
+  open_save(written_out)
+}
+
+// Opens the page with these three copies of the game.
+pub fn open_copies(save: Text?, backup: Text?, second: Text?) -> BrowserTab {
+  tab = open_tab("/")
+  tab.store_file("journal", backup?.bytes)
+  tab.store_file("journal.hail", second?.bytes)
+  after_crash(tab, save)
+}
