@@ -4,6 +4,7 @@ import browser
 import json
 import storage
 import ./hatching
+import ./rules/joining { join }
 import ./rules/journal { Journal, Move }
 import ./rules/loss { Loss, loss_in }
 import ./rules/species { Species, dealt_in }
@@ -148,8 +149,8 @@ fn reconcile() -> Bool {
 
   backup = json.try_decode<Journal>(text else "")
   second = json.try_decode<Journal>(second_text else "")
-  if @saved.value.or_backups(backup, second) != @saved.value {
-    @saved.change(journal => journal = journal.or_backups(backup, second))
+  if join(@saved.value, backup, second) != @saved.value {
+    @saved.change(journal => journal = join(journal, backup, second))
   }
 
   if not is_available or not is_second_available { return false }

@@ -1,6 +1,7 @@
 // All that's kept between visits: the current egg, the species that have been identified, and the
 // weathers that they were identified in.
 import json { Json }
+import ./joining { join }
 import ./loss { Loss, Remains }
 import ./round { Round }
 import ./species { Species }
@@ -81,30 +82,6 @@ pub fn Journal.new(first: Species) -> Journal {
   Journal { round: Round(first), egg_number: 1, collection: Set() }
 }
 
-// The game to begin with when there's no saved one that can be read.
-pub fn Journal.after(loss: Loss?, draws: [Species]) -> Journal {
-  require not draws.is_empty()
-
-  // This egg isn't saved until it's touched, so it's always fair, and a reload can't change that.
-  claim result.round == Round(result.round.secret(), weather: :fair)
-    and draws.has(result.round.secret())
-  claim if loss is some(:egg(remains)) {
-    result.egg_number == remains.egg_number + 1
-      and identical(result.collection, remains.collection)
-      and identical(result.marks, remains.marks)
-  } else {
-    result.egg_number == 1 and result.collection.is_empty()
-  }
-
-  some(:egg(remains)) = loss else return Journal(draws[0])
-  Journal {
-    round: Round(deal(draws, remains.collection)),
-    egg_number: remains.egg_number + 1,
-    collection: remains.collection,
-    marks: remains.marks,
-  }
-}
-
 // Whether this holds all of the earlier journal's play, and perhaps some more.
 pub fn Journal.follows(self, earlier: Journal) -> Bool {
   earlier.collection.all(species => @collection.has(species))
@@ -129,206 +106,6 @@ pub proof fn play_goes_one_way(first: Journal, second: Journal, third: Journal) 
   claim if first.follows(second) {
     first.egg_number == second.egg_number and first.round == second.round
   }
-}
-
-// Whether this has each species and mark of the two copies, and no others.
-spec fn Journal.has_finds_of(self, one: Journal, other: Journal) -> Bool {
-  every species: Species {
-    @collection.has(species) == (one.collection.has(species) or other.collection.has(species))
-      and every weather: Weather {
-        if @has_mark(species, weather) {
-          one.has_mark(species, weather) or other.has_mark(species, weather)
-        } else {
-          not one.vouches_for(species, weather, other)
-            and not other.vouches_for(species, weather, one)
-        }
-      }
-  }
-}
-
-// A copy that's been stripped of its marks reads as if each were fair, so it's believed only about
-// species that the other copy lacks.
-spec fn Journal.vouches_for(self, species: Species, weather: Weather, other: Journal) -> Bool {
-  @has_mark(species, weather)
-    and not (@lacks_weather() and not other.lacks_weather() and other.collection.has(species))
-}
-
-// The game to go on with. A crash leaves the save behind its backup, and a quick reload can leave
-// it ahead. If they've gone different ways, it's because someone played on an old save.
-pub fn Journal.or_backup(self, backup: Journal) -> Journal {
-  claim if @follows(backup) { result == self }
-  claim result.has_finds_of(self, backup)
-
-  // The later egg is played on. Of two with one number, it's the save's only if that has all the
-  // play of the backup's.
-  claim result.egg_number == max(@egg_number, backup.egg_number)
-  claim result.round
-    == if @egg_number > backup.egg_number or @has_egg_of(backup) { @round } else { backup.round }
-
-  // Whatever the save holds, it takes back no mark or damage that's backed up.
-  claim every species: Species {
-    every weather: Weather {
-      if backup.has_mark(species, weather) { result.has_mark(species, weather) }
-    }
-  }
-
-  claim if result.egg_number == backup.egg_number { result.round.continues(backup.round) }
-
-  // A save that may have been stripped adds no mark to a species that's backed up.
-  claim if @lacks_weather() and not @follows(backup) {
-    every species in backup.collection {
-      result.has_mark(species, :fair) == backup.has_mark(species, :fair)
-    }
-  }
-
-  if @follows(backup) { return copy self }
-  saved = if @lacks_weather() { @without_finds_of(backup) } else { copy self }
-  if @egg_number > backup.egg_number or @has_egg_of(backup) {
-    saved.with_finds_of(backup)
-  } else {
-    backup.with_finds_of(saved)
-  }
-}
-
-// This game, with the other's species and marks too.
-fn Journal.with_finds_of(self, other: Journal) -> Journal {
-  claim result.round == @round and result.egg_number == @egg_number
-  claim every species: Species {
-    result.collection.has(species) == (@collection.has(species) or other.collection.has(species))
-      and every weather: Weather {
-        result.has_mark(species, weather)
-          == (@has_mark(species, weather) or other.has_mark(species, weather))
-      }
-  }
-
-  var joined = copy self
-  for species in other.collection {
-    invariant every one: Species {
-      spec is_joined = other.collection.has(one) and not _rest.has(one)
-      joined.collection.has(one) == (@collection.has(one) or is_joined) and every weather: Weather {
-        joined.has_mark(one, weather)
-          == (@has_mark(one, weather) or (is_joined and other.has_mark(one, weather)))
-      }
-    }
-
-    joined = joined.with_find(species, other.marks_of(species))
-  }
-
-  joined
-}
-
-fn Journal.with_find(self, species: Species, earned: [Weather]) -> Journal {
-  claim result.round == @round and result.egg_number == @egg_number
-  claim every one: Species {
-    result.collection.has(one) == (@collection.has(one) or one == species)
-      and every weather: Weather {
-        result.has_mark(one, weather)
-          == (@has_mark(one, weather) or (one == species and earned.has(weather)))
-      }
-  }
-
-  if @collection.has(species) and earned.all(weather => @has_mark(species, weather)) {
-    return copy self
-  }
-
-  var joined = copy self
-  joined.marks[species] =
-    Weather.all.filter(weather => @has_mark(species, weather) or earned.has(weather))
-  joined.collection.add(species)
-  joined
-}
-
-fn Journal.without_finds_of(self, other: Journal) -> Journal {
-  var rest = copy self
-  rest.collection.retain(species => not other.collection.has(species))
-  rest
-}
-
-// A page from before there was weather leaves any game like this when it saves it or backs it up.
-pub fn Journal.lacks_weather(self) -> Bool {
-  @round.specimen.weather == :fair and @marks.is_empty()
-}
-
-// The game to go on with, when the backup may have been stripped by such a page in another tab.
-pub fn Journal.or_stripped_backup(self, backup: Journal) -> Journal {
-  require backup.lacks_weather()
-
-  claim if @lacks_weather() { result == @or_backup(backup) }
-  claim result.has_finds_of(self, backup)
-
-  // It adds no mark to a species that the save has.
-  claim if not @lacks_weather() {
-    every species in @collection {
-      every weather: Weather {
-        result.has_mark(species, weather) == @has_mark(species, weather)
-      }
-    }
-  }
-
-  // Stripping does nothing to a fair egg, so only one that has other weather is protected.
-  claim result.egg_number == max(@egg_number, backup.egg_number)
-  claim result.round
-    == if @egg_number > backup.egg_number
-        or @has_egg_of(backup)
-        or (@egg_number == backup.egg_number and @round.specimen.weather != :fair) {
-          @round
-        } else {
-          backup.round
-        }
-
-  if @lacks_weather() { return @or_backup(backup) }
-  rest = backup.without_finds_of(self)
-  if @egg_number == backup.egg_number and @round.specimen.weather != :fair {
-    @with_finds_of(rest)
-  } else {
-    @or_backup(rest)
-  }
-}
-
-// The game to go on with, given whichever of the backup and its second copy are sound.
-pub fn Journal.or_backups(self, backup: Journal?, second: Journal?) -> Journal {
-  // A copy that's damaged or missing hides none of these.
-  spec copies = [self, backup else self, second else self]
-  claim every species: Species {
-    result.collection.has(species) == any one in copies { one.collection.has(species) }
-  }
-
-  // No mark is made up, and none is lost, unless its copy may have been stripped.
-  claim every species: Species {
-    every weather: Weather {
-      if result.has_mark(species, weather) {
-        any one in copies { one.has_mark(species, weather) }
-      } else {
-        every one in copies { not one.has_mark(species, weather) or one.lacks_weather() }
-      }
-    }
-  }
-
-  // The egg is the latest, and if one copy has all the others' damage to it, none of that is
-  // undone.
-  claim every one in copies { result.egg_number >= one.egg_number }
-  claim any one in copies {
-    result.egg_number == one.egg_number and result.round == one.round
-  }
-
-  claim every one in copies {
-    if every other in copies { one.egg_number > other.egg_number or one.has_egg_of(other) } {
-      result.round == one.round
-    }
-  }
-
-  match (backup, second) {
-    (none, none) => copy self
-    (none, some(other)) => @or_backup(other)
-    (some(kept), _) if kept.lacks_weather() => @or_backup(second else self).or_stripped_backup(kept)
-    (some(kept), _) => @or_backup(kept.or_backup(second else kept))
-  }
-}
-
-// What's left of a damaged copy, with the species and marks of sound ones on earlier eggs.
-pub fn rescue(remains: Remains, backup: Journal?, second: Journal?) -> Remains {
-  joined = Journal.after(:egg(remains), Species.all).or_backups(backup, second)
-  Remains { egg_number: remains.egg_number, collection: joined.collection, marks: joined.marks }
 }
 
 pub type Move = run(Test) | name(Species) | find_egg(draws: List<Species>, shift: Shift)
@@ -466,4 +243,78 @@ fn deal(draws: [Species], collection: Set<Species>) -> Species {
   require not draws.is_empty()
 
   draws.first_where(species => not collection.has(species)) else draws[draws.size - 1]
+}
+
+// The game to begin with when there's no saved one that can be read.
+pub fn Journal.after(loss: Loss?, draws: [Species]) -> Journal {
+  require not draws.is_empty()
+
+  // This egg isn't saved until it's touched, so it's always fair, and a reload can't change that.
+  claim result.round == Round(result.round.secret(), weather: :fair)
+    and draws.has(result.round.secret())
+  claim if loss is some(:egg(remains)) {
+    result.egg_number == remains.egg_number + 1
+      and identical(result.collection, remains.collection)
+      and identical(result.marks, remains.marks)
+  } else {
+    result.egg_number == 1 and result.collection.is_empty()
+  }
+
+  some(:egg(remains)) = loss else return Journal(draws[0])
+  Journal {
+    round: Round(deal(draws, remains.collection)),
+    egg_number: remains.egg_number + 1,
+    collection: remains.collection,
+    marks: remains.marks,
+  }
+}
+
+// A page from before there was weather strips any game down to this, when it saves it or backs it
+// up. But it's also how every game begins, and nothing tells the two apart.
+internal fn Journal.looks_new_or_stripped(self) -> Bool {
+  @round.specimen.weather == :fair and @marks.is_empty()
+}
+
+// This isn't a move, and nor is the next. They're for joining.stet, which says when to use them.
+internal fn Journal.with_find(self, species: Species, earned: [Weather]) -> Journal {
+  claim result.round == @round and result.egg_number == @egg_number
+  claim every one: Species {
+    result.collection.has(one) == (@collection.has(one) or one == species)
+      and every weather: Weather {
+        result.has_mark(one, weather)
+          == (@has_mark(one, weather) or (one == species and earned.has(weather)))
+      }
+  }
+
+  if @collection.has(species) and earned.all(weather => @has_mark(species, weather)) {
+    return copy self
+  }
+
+  var joined = copy self
+  joined.marks[species] =
+    Weather.all.filter(weather => @has_mark(species, weather) or earned.has(weather))
+  joined.collection.add(species)
+  joined
+}
+
+internal fn Journal.without_species_of(self, other: Journal) -> Journal {
+  claim result.round == @round and result.egg_number == @egg_number
+  claim every species: Species {
+    result.collection.has(species)
+        == (@collection.has(species) and not other.collection.has(species))
+      and every weather: Weather {
+        result.has_mark(species, weather)
+          == (@has_mark(species, weather) and not other.collection.has(species))
+      }
+  }
+
+  var rest = copy self
+  rest.collection.retain(species => not other.collection.has(species))
+  rest
+}
+
+// What's left of a damaged copy, with the species and marks of sound ones on earlier eggs.
+pub fn rescue(remains: Remains, backup: Journal?, second: Journal?) -> Remains {
+  joined = join(Journal.after(:egg(remains), Species.all), backup, second)
+  Remains { egg_number: remains.egg_number, collection: joined.collection, marks: joined.marks }
 }
