@@ -9,6 +9,7 @@ import ./rules/journal { Journal, Move }
 import ./rules/loss { Loss, loss_in }
 import ./rules/species { Species, dealt_in }
 import ./rules/specimen { Test, portion_count }
+import ./rules/stored_copy { StoredCopy }
 import ./rules/weather { Shift, Weather }
 import ./taps
 
@@ -134,30 +135,29 @@ action keep_in_step(was_cleared: Bool = false) {
 // Gives the save any play that only the backup has, and then backs it up. Returns false if the
 // browser won't read or write the backup. One that it refuses is never overwritten.
 fn reconcile() -> Bool {
-  ((is_available, text), (is_second_available, second_text)) =
-    await all(() => await read_file(save_key), () => await read_second_copy())
+  (backup, second) = await all(() => await read_file(save_key), () => await read_second_copy())
   if @is_loading and @saved.found is none {
-    save = Storage.get(:local, save_key)
+    save = StoredCopy(Storage.get(:local, save_key))
 
     // An older page clears the game without knowing of the second copy.
-    if save is none and text is none and is_available {
-      return is_second_available and (second_text is none or await clear_backup())
+    if save is :missing and backup is :missing {
+      return second is not :refused and (second is :missing or await clear_backup())
     }
 
-    @load_loss = loss_in(save, text, second_text)
+    if save is not :sound(_) { @load_loss = loss_in(save, backup, second) }
   }
 
-  backup = json.try_decode<Journal>(text else "")
-  second = json.try_decode<Journal>(second_text else "")
-  if join(@saved.value, backup, second) != @saved.value {
-    @saved.change(journal => journal = join(journal, backup, second))
+  if join(@saved.value, backup.journal(), second.journal()) != @saved.value {
+    @saved.change(journal => journal = join(journal, backup.journal(), second.journal()))
   }
 
-  if not is_available or not is_second_available { return false }
+  if backup is :refused or second is :refused { return false }
   latest = @saved.found else return true
-  if latest == backup and latest == second { return true }
-  has_unread_text = backup is none and not (text else "").is_empty()
-  if has_unread_text and not await write_file("{save_key}.unread", text) { return false }
+  if latest == backup.journal() and latest == second.journal() { return true }
+  if backup is :damaged(text) and not text.is_empty() {
+    if not await write_file("{save_key}.unread", text) { return false }
+  }
+
   await write_backup(json.encode(latest))
 }
 
@@ -172,20 +172,19 @@ fn clear_backup() -> Bool {
   await write_file(older_second_key, none) and is_cleared
 }
 
-fn read_second_copy() -> (Bool, Text?) {
+fn read_second_copy() -> StoredCopy {
   found = await read_file(second_key)
-  if found is (true, none) { await read_file(older_second_key) } else { found }
+  if found is :missing { await read_file(older_second_key) } else { found }
 }
 
-// Whether the browser allowed it, and the text if there's such a file. One that's listed but can't
-// be read is damaged, and counts as empty.
-fn read_file(name: Str) -> (Bool, Text?) {
+// A file that's listed but can't be read is damaged, and counts as empty.
+fn read_file(name: Str) -> StoredCopy {
   match await Storage.get_file(name) {
     // If the file on disk is shorter than it's listed as, Chromium may never answer `Files` or
     // `file.text()`. A Response reads it as a stream, which does end.
-    :found(file) => (true, await Response(file).text() catch _ { "" })
-    :missing => (true, none)
-    :failed(_) => (false, none)
+    :found(file) => StoredCopy(await Response(file).text() catch _ { "" })
+    :missing => :missing
+    :failed(_) => :refused
   }
 }
 

@@ -1,8 +1,7 @@
 // All that's kept between visits: the current egg, the species that have been identified, and the
 // weathers that they were identified in.
 import json { Json }
-import ./joining { join }
-import ./loss { Loss, Remains }
+import ./loss { Loss }
 import ./round { Round }
 import ./species { Species }
 import ./specimen { Test }
@@ -15,7 +14,7 @@ pub type Journal {
   pub readonly round: Round,
   pub readonly egg_number: Int,
   pub readonly collection: Set<Species>,
-  // A species that was collected before there was weather has no entry, so ask `has_mark`.
+  // A species that's collected may have no entry, so ask `has_mark`.
   marks: Map<Species, List<Weather>> = Map(),
 }
   // These hold for every move, even one that's added later.
@@ -65,8 +64,14 @@ pub fn Journal.has_mark(self, species: Species, weather: Weather) -> Bool {
   // In a game from before there was weather, each species that's collected has just its fair mark.
   claim if @marks.is_empty() { result == (@collection.has(species) and weather == :fair) }
 
-  if not @collection.has(species) { return false }
-  if @marks.get(species) is some(earned) { earned.has(weather) } else { weather == :fair }
+  @collection.has(species) and marks_in(@marks, species).has(weather)
+}
+
+const only_fair: List<Weather> = [:fair]
+
+// The marks of a species that's collected. One from before there was weather has no entry.
+internal fn marks_in(marks: Map<Species, List<Weather>>, species: Species) -> [Weather] {
+  marks.get(species) else only_fair
 }
 
 pub fn Journal.marks_of(self, species: Species) -> List<Weather> {
@@ -269,6 +274,9 @@ pub fn Journal.after(loss: Loss?, draws: [Species]) -> Journal {
   }
 }
 
+// The marks just as they're saved, for a rescued game to begin with.
+internal fn Journal.listed_marks(self) -> read Map<Species, List<Weather>> { @marks }
+
 // A page from before there was weather strips any game down to this, when it saves it or backs it
 // up. But it's also how every game begins, and nothing tells the two apart.
 internal fn Journal.looks_new_or_stripped(self) -> Bool {
@@ -311,10 +319,4 @@ internal fn Journal.without_species_of(self, other: Journal) -> Journal {
   var rest = copy self
   rest.collection.retain(species => not other.collection.has(species))
   rest
-}
-
-// What's left of a damaged copy, with the species and marks of sound ones on earlier eggs.
-pub fn rescue(remains: Remains, backup: Journal?, second: Journal?) -> Remains {
-  joined = join(Journal.after(:egg(remains), Species.all), backup, second)
-  Remains { egg_number: remains.egg_number, collection: joined.collection, marks: joined.marks }
 }
