@@ -3,7 +3,8 @@ stet 56 sha384:658c0ceddce032c2ec93ad0d6c2df790ca35b82e3f3ce2910de0543e517042ed5
 // The sites that the page may load from or send to. It checks each address against this as it runs (stet doc NEEDS, Pages).
 limits site
   may connect to self
-  // The saved game holds the answer, and the views have to get by on what this file tells them.
-  only site/src/game may use Storage
+  // The saved game and its backup hold the answer, so the views get by on what game.stet tells them.
+  only site/src/game, site/src/backup may use Storage
+  only site/src/game may use site/src/backup.stet
 
 ui site/

@@ -1,8 +1,8 @@
 // The page's state. The journal is saved after every move, so a reload doesn't mend the egg. A
-// killed browser can lose a minute of such saves, so it's backed up in a file too.
+// killed browser can lose a minute of such saves, so backup.stet keeps it in two files as well.
 import browser
-import json
 import storage
+import ./backup
 import ./hatching
 import ./rules/joining { join }
 import ./rules/journal { Journal, Move }
@@ -16,16 +16,7 @@ import ./taps
 // More draws make a species that isn't collected yet more likely to be dealt.
 const draws_per_egg = 4
 
-// This names both the save and its backup.
 const save_key = "journal"
-
-// A tab that still has an older page spoils the backup, even if nobody touches it. One from before
-// there was weather strips the weather and the marks, and one from before there was hail puts back
-// the last game that it could read. Neither knows of this second copy.
-const second_key = "journal.hail"
-
-// The page from before there was hail keeps its own second copy here.
-const older_second_key = "journal.weather"
 
 // The egg is dealt from these whenever no save can be read, as at first or once it's cleared.
 var spare_draws = random_draws(:fair)
@@ -127,69 +118,33 @@ action keep_in_step(was_cleared: Bool = false) {
   queue if running
 
   // A game that's been cleared mustn't come back from its backup.
-  is_done = if was_cleared { await clear_backup() } else { await reconcile() }
+  is_done = if was_cleared { await backup.clear() } else { await reconcile() }
   @has_backup_failed = not is_done
   @is_loading = false
 }
 
-// Gives the save any play that only the backup has, and then backs it up. Returns false if the
-// browser won't read or write the backup. One that it refuses is never overwritten.
+// Gives the save any play that only the backup's files have, and then backs it up. Returns false if
+// the browser won't read or write them.
 fn reconcile() -> Bool {
-  (backup, second) = await all(() => await read_file(save_key), () => await read_second_copy())
+  files = await backup.read_files()
   if @is_loading and @saved.found is none {
-    save = StoredCopy(Storage.get(:local, save_key))
-
-    // An older page clears the game without knowing of the second copy.
-    if save is :missing and backup is :missing {
-      return second is not :refused and (second is :missing or await clear_backup())
+    match (StoredCopy(Storage.get(:local, save_key)), files.backup) {
+      // This is a first visit, or else an older page has cleared the game.
+      (:missing, :missing) => return await backup.clear_leftover(files.second)
+      // Another tab has saved it just now, and this one hasn't yet heard.
+      (:sound(_), _) => {}
+      (save, _) => @load_loss = loss_in(save, files.backup, files.second)
     }
-
-    if save is not :sound(_) { @load_loss = loss_in(save, backup, second) }
   }
 
-  if join(@saved.value, backup.journal(), second.journal()) != @saved.value {
-    @saved.change(journal => journal = join(journal, backup.journal(), second.journal()))
-  }
-
-  if backup is :refused or second is :refused { return false }
-  latest = @saved.found else return true
-  if latest == backup.journal() and latest == second.journal() { return true }
-  if backup is :damaged(text) and not text.is_empty() {
-    if not await write_file("{save_key}.unread", text) { return false }
-  }
-
-  await write_backup(json.encode(latest))
+  catch_up_with(files.backup.journal(), files.second.journal())
+  await backup.update(files, @saved.found)
 }
 
-// The second copy goes first, so that it's never from an earlier game than the backup.
-fn write_backup(text: Str?) -> Bool {
-  is_copied = await write_file(second_key, text)
-  await write_file(save_key, text) and is_copied
-}
-
-fn clear_backup() -> Bool {
-  is_cleared = await write_backup(none)
-  await write_file(older_second_key, none) and is_cleared
-}
-
-fn read_second_copy() -> StoredCopy {
-  found = await read_file(second_key)
-  if found is :missing { await read_file(older_second_key) } else { found }
-}
-
-// A file that's listed but can't be read is damaged, and counts as empty.
-fn read_file(name: Str) -> StoredCopy {
-  match await Storage.get_file(name) {
-    // If the file on disk is shorter than it's listed as, Chromium may never answer `Files` or
-    // `file.text()`. A Response reads it as a stream, which does end.
-    :found(file) => StoredCopy(await Response(file).text() catch _ { "" })
-    :missing => :missing
-    :failed(_) => :refused
-  }
-}
-
-fn write_file(name: Str, text: Str?) -> Bool {
-  await Storage.set_file(name, text.map(contents => Files.from_bytes(name, "text/plain", contents)))
+// It saves only if that changes the game, so that a spare egg stays unsaved until it's touched.
+fn catch_up_with(backed_up: Journal?, second: Journal?) {
+  if join(@saved.value, backed_up, second) == @saved.value { return }
+  @saved.change(journal => journal = join(journal, backed_up, second))
 }
 
 // This is the only function that may save a move (app.stet), so it should save nothing else.

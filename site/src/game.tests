@@ -325,7 +325,7 @@ test "neither a crash nor an older save changes the game, whenever they come" {
   }
 }
 
-fn backup(tab: BrowserTab) -> Journal {
+fn backed_up(tab: BrowserTab) -> Journal {
   json.decode<Journal>(tab.stored_file("journal")?.text() else panic("nothing is backed up"))
 }
 
@@ -354,7 +354,7 @@ test "a move that the backup missed is kept, and is backed up on the next visit"
   tab = open_egg(:ossea, clicks: ["Warm it"])
   sliced = move_unheard(tab, [:run(:thin_slice)])
   tab.reload()
-  expect saved_journal(tab) == sliced and backup(tab) == sliced
+  expect saved_journal(tab) == sliced and backed_up(tab) == sliced
 }
 
 test "two tabs that take turns share one backup" {
@@ -363,7 +363,7 @@ test "two tabs that take turns share one backup" {
   first.click("Warm it")
   second.click("Slice thinly")
   first.click("Wait till dark")
-  expect backup(second) == journal_after(:ossea, [:warm, :thin_slice, :short_wait])
+  expect backed_up(second) == journal_after(:ossea, [:warm, :thin_slice, :short_wait])
 }
 
 // Each part of a save is sound at first, and then spoiled in several ways. An empty one is left
@@ -448,7 +448,8 @@ test "a damaged backup is rescued if it's all that's left, and its text is kept"
   tab.reload()
   expect tab.is_visible("Egg no. 10") and tab.count(css(".notice")) == 1
   tab.click("Warm it")
-  expect backup(tab).collection.size == 2 and tab.stored_file("journal.unread")?.text() == eggless
+  expect backed_up(tab).collection.size == 2
+    and tab.stored_file("journal.unread")?.text() == eggless
 }
 
 test "a page that's open on its first egg takes no notice of a damaged save" {
@@ -577,7 +578,7 @@ test "a tab of the older page changes no weather and loses no mark, whether it's
   }
 
   next = after_crash(tab, each(tab.stored(:local, "journal"), some(frosted_ninth)))
-  expect saved_journal(next) == played and backup(next) == played
+  expect saved_journal(next) == played and backed_up(next) == played
   expect next.is_visible("Weather: Wind") and has_fair_and_frost_marks(next)
 }
 
@@ -680,7 +681,7 @@ test "a tab from before hail takes back no hail egg or mark, whether it's idle o
   }
 
   next = after_crash(tab, older)
-  expect saved_journal(next) == played and backup(next) == played
+  expect saved_journal(next) == played and backed_up(next) == played
   if is_named { expect has_fair_and_hail_marks(next) }
 }
 
@@ -707,9 +708,9 @@ test "the second copy from before hail still mends a backup that was stripped of
 }
 
 // Opens the page with these three copies of the game.
-fn open_copies(save: Text?, backed_up: Text?, second: Text?) -> BrowserTab {
+fn open_copies(save: Text?, first: Text?, second: Text?) -> BrowserTab {
   tab = open_tab("/")
-  tab.store_file("journal", backed_up?.bytes)
+  tab.store_file("journal", first?.bytes)
   tab.store_file("journal.hail", second?.bytes)
   after_crash(tab, save)
 }
@@ -783,7 +784,7 @@ test "whichever copy has the newest game, no fault in the other two hides it" {
   tab = open_copies(copies[0], copies[1], copies[2])
   expect tab.texts(css(".egg-number, .notice, #long_wait .excuse"))
     == ["Egg no. 9", "Spoiled by the deep slice"]
-  expect tab.is_visible("Collected: 1") and backup(tab) == json.decode<Journal>(newest)
+  expect tab.is_visible("Collected: 1") and backed_up(tab) == json.decode<Journal>(newest)
 }
 
 test "a game that an older page has cleared doesn't come back from the second copy" {
