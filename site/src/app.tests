@@ -135,14 +135,6 @@ test "a save that's cut short starts afresh, and the page says so" {
 
 test "a first visit has no notice" { expect open_tab("/").count(css(".notice")) == 0 }
 
-test "the game goes on when the browser can't save" {
-  tab = open_egg(:submersa)
-  tab.set_storage_full(true)
-  tab.click("Slice thinly")
-  tab.click("Slice deeply")
-  expect tab.is_visible("Name it Drowned Bride")
-}
-
 test "random use doesn't break the page" {
   set_time_limit(300s)
   tab = open_tab("/")

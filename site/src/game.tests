@@ -1,145 +1,14 @@
 import json
 import random
 import test_tabs { BrowserTab, css, open_tab, wait }
-import ./helpers { earned_marks, name_egg, open_egg, open_save, replace_game }
-import ./rules/helpers as rule_helpers { each_weather, round_after }
+import ./helpers {
+  earned_marks, name_egg, open_egg, open_save, replace_game, saved_journal, species_of,
+}
+import ./rules/helpers as rule_helpers { each_weather }
 import ./rules/weather { Weather }
+import ./saved_game/helpers as saving_helpers { after_crash, backed_up, move_unheard, open_copies }
 
 with test_tabs
-
-fn saved_journal(tab: BrowserTab) -> Journal {
-  json.decode<Journal>(tab.stored(:local, "journal") else panic("nothing is saved"))
-}
-
-// Another tab makes these moves, so quickly that this one hasn't heard of them.
-fn move_unheard(tab: BrowserTab, moves: [Move]) -> Journal {
-  var journal = saved_journal(tab)
-  for move in moves { journal.play(move, copy journal) }
-  tab.store(:local, "journal", json.encode(journal), is_heard: false)
-  journal
-}
-
-test "a tab that's behind can't read a trait that another has spoiled" {
-  tab = open_egg(:ossea)
-  stained = move_unheard(tab, [:run(:stain)])
-  tab.click("Slice thinly")
-  expect saved_journal(tab) == stained
-  expect tab.texts(css(".result")) == ["green"]
-}
-
-test "a tab that's behind can't put a wrong name right" {
-  tab = open_egg(:submersa, clicks: ["Slice thinly", "Slice deeply"])
-  misnamed = move_unheard(tab, [:name(:ossea)])
-  tab.click("Name it Drowned Bride")
-  tab.click("Skip ahead")
-  expect saved_journal(tab) == misnamed
-  expect tab.is_visible("You said Bone Chimes, but it was…") and tab.is_visible("Collected: 0")
-}
-
-test "a tab that's behind can't throw away the next egg" {
-  tab = open_egg(:ossea)
-  name_egg(tab, "Bone Chimes")
-  next = move_unheard(tab, [:find_egg([:avari], 1), :run(:warm)])
-  tab.click("Find another egg")
-  expect saved_journal(tab) == next
-  expect tab.texts(css(".result")) == ["carrion"]
-}
-
-test "a tab that's a whole egg behind doesn't name or test the new one, but catches up" {
-  tab = open_egg(:submersa, clicks: ["Slice thinly", "Slice deeply"])
-  next = move_unheard(tab, [:name(:submersa), :find_egg([:avari], 1)])
-  tab.click(each("Name it Drowned Bride", "Stain it"))
-  expect saved_journal(tab) == next
-  expect tab.is_visible("Egg no. 2") and tab.count(css(".egg .living")) == 8
-}
-
-test "a tab that's behind can't name a species that the guide has crossed off since" {
-  tab = open_egg(:submersa)
-  solved = move_unheard(tab, [:run(:thin_slice), :run(:deep_slice)])
-  helpers.look_up(tab, "Red Comet")
-  tab.click("Commit to this name")
-  expect saved_journal(tab) == solved
-  expect tab.is_visible("Name it Drowned Bride")
-}
-
-test "a tab that missed a fresh start doesn't name the new game's first egg" {
-  tab = open_egg(:submersa, clicks: ["Slice thinly", "Slice deeply"])
-  replace_game(tab, json.encode(Journal(:avari)), is_heard: false)
-  tab.click("Name it Drowned Bride")
-  expect saved_journal(tab) == Journal(:avari)
-  expect tab.count(css(".egg .living")) == 8
-}
-
-// The ways that the game can change under a tab that has Bone Chimes, thinly sliced, as egg no. 1.
-type Change = more_notes | next_egg | next_egg_alike | fresh_start | fresh_start_alike | cleared
-
-fn make_change(tab: BrowserTab, change: Change, is_heard: Bool) {
-  var journal = saved_journal(tab)
-  match change {
-    :more_notes => journal.run(:stain)
-    :next_egg | :next_egg_alike => {
-      journal.name(:ossea)
-      journal.find_egg([if change == :next_egg { Species.lugens } else { :ossea }], 1)
-      journal.run(:thin_slice)
-    }
-    :fresh_start => journal = journal_after(:lugens, [:thin_slice])
-    :fresh_start_alike => journal = Journal(:ossea)
-    :cleared => return tab.store(:local, "journal", none, is_heard: is_heard)
-  }
-
-  replace_game(tab, json.encode(journal), is_heard: is_heard)
-}
-
-test "a species' page stays open just as long as its egg does, and names no other" {
-  set_time_limit(120s)
-  change = Change.all[each(0..Change.all.size)]
-  is_heard = each(true, false)
-
-  tab = open_egg(:ossea, clicks: ["Slice thinly"])
-  helpers.look_up(tab, "Bone Chimes")
-  make_change(tab, change, is_heard)
-  if not is_heard { tab.click("Commit to this name") }
-  expect tab.count(css("dialog")) == if change == :more_notes { 1 } else { 0 }
-  expect tab.count(css(".egg")) == 1 and tab.count(css(".verdict, .suspense")) == 0
-}
-
-test "a tab that's behind spends nothing on its first press, and plays on once it has caught up" {
-  tab = open_egg(:ossea)
-  warmed = move_unheard(tab, [:run(:warm)])
-  tab.click("Slice deeply")
-  expect saved_journal(tab) == warmed
-  tab.click("Slice deeply")
-  expect tab.texts(css(".result")) == ["forked", "carrion"]
-}
-
-test "clearing the browser's data doesn't bring the first egg back with its color readable" {
-  tab = open_tab("/")
-  tab.click("Stain it")
-  dyed = species_of(saved_journal(tab))
-  tab.store(:local, "journal", none)
-  tab.click("Slice thinly")
-  expect species_of(saved_journal(tab)) != dyed
-}
-
-test "each time that the saved game is cleared, the egg that takes its place is dealt afresh" {
-  set_time_limit(120s)
-  is_heard = each(true, false)
-
-  tab = open_tab("/")
-  var dealt = Set<Species>()
-  for _ in 0..5 {
-    tab.click("Stain it")
-    dealt.add(species_of(saved_journal(tab)))
-    tab.store(:local, "journal", none, is_heard: is_heard)
-
-    // A tab that's behind only catches up on its first press.
-    if not is_heard { tab.click("Warm it") }
-    expect tab.count(css(".egg .living")) == 8
-  }
-
-  // A fair deal may repeat a species now and then.
-  expect dealt.size >= 4
-}
 
 test "if the saved game is damaged while the page is open, the page goes on with the egg it has" {
   impossible = `{"species":"ossea","specimen":{"tests":["stain","thin_slice"]}}`
@@ -152,28 +21,6 @@ test "if the saved game is damaged while the page is open, the page goes on with
   expect tab.count(css(".notice")) == 0
   tab.click("Warm it")
   expect saved_journal(tab) == journal_after(dyed, [:stain, :warm])
-}
-
-test "the first egg keeps its species and its damage even if nothing can be saved" {
-  tab = open_tab("/")
-  tab.set_storage_full(true)
-  tab.click("Wait till dark")
-  tab.click("Slice thinly")
-  results = tab.texts(css(".result"))
-  expect results.size == 2 and tab.stored(:local, "journal") is none
-
-  tab.set_storage_full(false)
-  tab.click("Stain it")
-  round_saved = saved_journal(tab).round
-  expect round_saved.specimen.tests == [:short_wait, :thin_slice, :stain]
-  expect round_saved.notes()[..2].reversed().map(note => "{note.word()}") == results
-}
-
-fn species_of(journal: Journal) -> Species {
-  specimen = journal.round.specimen
-  Species.all.first_where(
-    species => round_after(species, specimen.tests, weather: specimen.weather) == journal.round
-  ) else panic("the egg is unnamed")
 }
 
 // Between them, these run each test.
@@ -293,11 +140,6 @@ fn move_on(tab: BrowserTab, test: Test) {
   name_egg(tab, saved_journal(tab).round.candidates()[0].title)
 }
 
-fn after_crash(tab: BrowserTab, written_out: Text?) -> BrowserTab {
-  tab.close()
-  open_save(written_out)
-}
-
 test "neither a crash nor an older save changes the game, whenever they come" {
   set_time_limit(300s)
   var rng = random.new(each(0..4))
@@ -323,10 +165,6 @@ test "neither a crash nor an older save changes the game, whenever they come" {
     expect tab.is_visible("Collected: {played.collection.size}")
     expect tab.is_visible("Weather: {played.round.specimen.weather.label}")
   }
-}
-
-fn backed_up(tab: BrowserTab) -> Journal {
-  json.decode<Journal>(tab.stored_file("journal")?.text() else panic("nothing is backed up"))
 }
 
 test "a game that was saved before there were backups carries on, and outlasts a crash" {
@@ -355,15 +193,6 @@ test "a move that the backup missed is kept, and is backed up on the next visit"
   sliced = move_unheard(tab, [:run(:thin_slice)])
   tab.reload()
   expect saved_journal(tab) == sliced and backed_up(tab) == sliced
-}
-
-test "two tabs that take turns share one backup" {
-  first = open_egg(:ossea)
-  second = open_tab("/")
-  first.click("Warm it")
-  second.click("Slice thinly")
-  first.click("Wait till dark")
-  expect backed_up(second) == journal_after(:ossea, [:warm, :thin_slice, :short_wait])
 }
 
 // Each part of a save is sound at first, and then spoiled in several ways. An empty one is left
@@ -705,14 +534,6 @@ test "the second copy from before hail still mends a backup that was stripped of
   tab.store_file("journal", frosted_ninth.replace(`,"weather":"frost"`, ""))
   tab.reload()
   expect tab.texts(css(".egg-number, .weather")) == ["Egg no. 9", "Weather: Frost"]
-}
-
-// Opens the page with these three copies of the game.
-fn open_copies(save: Text?, first: Text?, second: Text?) -> BrowserTab {
-  tab = open_tab("/")
-  tab.store_file("journal", first?.bytes)
-  tab.store_file("journal.hail", second?.bytes)
-  after_crash(tab, save)
 }
 
 const identified_fifth = `{"round":{"species":"ossea","specimen":{"tests":["short_wait","thin_slice","deep_slice"],"weather":"hail"},"named":"ossea"},"egg_number":5,"collection":["ossea"],"marks":[["ossea",["hail"]]]}`

@@ -1,5 +1,6 @@
 import json
 import test_tabs { BrowserTab, css, open_blank_tab, open_tab }
+import ./rules/helpers as rule_helpers { round_after }
 import ./rules/journal { Journal }
 import ./rules/round { Round }
 import ./rules/species { Species }
@@ -53,4 +54,11 @@ pub fn name_egg(tab: BrowserTab, title: Str) {
   look_up(tab, title)
   tab.click("Commit to this name")
   tab.click("Skip ahead")
+}
+
+pub fn species_of(journal: Journal) -> Species {
+  specimen = journal.round.specimen
+  Species.all.first_where(
+    species => round_after(species, specimen.tests, weather: specimen.weather) == journal.round
+  ) else panic("the egg is unnamed")
 }

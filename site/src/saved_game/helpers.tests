@@ -1,5 +1,7 @@
+import json
 import test_tabs { BrowserTab, open_tab }
-import ../helpers { open_save }
+import ../helpers { open_save, saved_journal }
+import ../rules/journal { Journal, Move }
 
 pub const egg_lost_notice =
   "Your last egg couldn't be read, so here is another. Your collection is safe."
@@ -16,4 +18,16 @@ pub fn open_copies(save: Text?, backup: Text?, second: Text?) -> BrowserTab {
   tab.store_file("journal", backup?.bytes)
   tab.store_file("journal.hail", second?.bytes)
   after_crash(tab, save)
+}
+
+// Another tab makes these moves, so quickly that this one hasn't heard of them.
+pub fn move_unheard(tab: BrowserTab, moves: [Move]) -> Journal {
+  var journal = saved_journal(tab)
+  for move in moves { journal.play(move, copy journal) }
+  tab.store(:local, "journal", json.encode(journal), is_heard: false)
+  journal
+}
+
+pub fn backed_up(tab: BrowserTab) -> Journal {
+  json.decode<Journal>(tab.stored_file("journal")?.text() else panic("nothing is backed up"))
 }
