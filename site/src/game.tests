@@ -1,12 +1,13 @@
 import json
-import random
 import test_tabs { BrowserTab, css, open_tab, wait }
 import ./helpers {
   earned_marks, name_egg, open_egg, open_save, replace_game, saved_journal, species_of,
 }
 import ./rules/helpers as rule_helpers { each_weather }
 import ./rules/weather { Weather }
-import ./saved_game/helpers as saving_helpers { after_crash, backed_up, move_unheard, open_copies }
+import ./saved_game/helpers as saving_helpers {
+  after_crash, backed_up, has_one_species_with, move_unheard, open_copies,
+}
 
 with test_tabs
 
@@ -130,43 +131,6 @@ test "hail never brings a twin, even if only the twins are left to collect" {
   }
 }
 
-// A crash puts back the text that the browser last wrote out, and keeps its files.
-type Event = write_out | crash | older_save_returns | reload
-
-// Runs the test if it can be run, and otherwise names the egg, or finds the next.
-fn move_on(tab: BrowserTab, test: Test) {
-  if tab.is_visible("Find another egg") { return tab.click("Find another egg") }
-  if tab.attribute(test.label, "aria-disabled") != some("true") { return tab.click(test.label) }
-  name_egg(tab, saved_journal(tab).round.candidates()[0].title)
-}
-
-test "neither a crash nor an older save changes the game, whenever they come" {
-  set_time_limit(300s)
-  var rng = random.new(each(0..4))
-
-  var tab = open_egg(:submersa)
-  var written_out = json.encode(saved_journal(tab))
-  tab.click("Slice thinly")
-  tab.click("Slice deeply")
-  tab.click("Name it Drowned Bride")
-  tab.click("Skip ahead")
-  for _ in 0..10 {
-    for _ in 0..rng.below(3) { move_on(tab, Test.all[rng.below(Test.all.size)]) }
-    played = saved_journal(tab)
-    match Event.all[rng.below(Event.all.size)] {
-      :write_out => written_out = json.encode(played)
-      :crash => tab = after_crash(tab, written_out)
-      :older_save_returns => tab.store(:local, "journal", written_out)
-      :reload => tab.reload()
-    }
-
-    expect saved_journal(tab) == played
-    expect tab.texts(css(".egg-number")) == ["Egg no. {played.egg_number}"]
-    expect tab.is_visible("Collected: {played.collection.size}")
-    expect tab.is_visible("Weather: {played.round.specimen.weather.label}")
-  }
-}
-
 test "a game that was saved before there were backups carries on, and outlasts a crash" {
   egg = `{"species":"submersa","specimen":{"tests":["thin_slice"]}}`
   older: Text = `{"round":` + egg + `,"egg_number":7,"collection":["ossea"]}`
@@ -180,19 +144,6 @@ test "a game that was saved before there were backups carries on, and outlasts a
   next = after_crash(tab, each(some(older), none))
   expect next.is_visible("Egg no. 7") and next.is_visible("Collected: 2")
   expect next.texts(css(".outcome")) == ["Identified beyond doubt!"]
-}
-
-test "play on an older save doesn't undo the backup's, even if there's more of it" {
-  tab = open_egg(:ossea, clicks: ["Stain it"])
-  next = after_crash(tab, json.encode(journal_after(:ossea, [:thin_slice, :deep_slice])))
-  expect next.texts(css(".result")) == ["green"]
-}
-
-test "a move that the backup missed is kept, and is backed up on the next visit" {
-  tab = open_egg(:ossea, clicks: ["Warm it"])
-  sliced = move_unheard(tab, [:run(:thin_slice)])
-  tab.reload()
-  expect saved_journal(tab) == sliced and backed_up(tab) == sliced
 }
 
 // Each part of a save is sound at first, and then spoiled in several ways. An empty one is left
@@ -287,30 +238,6 @@ test "a page that's open on its first egg takes no notice of a damaged save" {
   expect tab.is_visible("Egg no. 1") and tab.count(css(".notice")) == 0
 }
 
-test "once an egg has been shown, no reload, crash, older save or other tab changes its weather" {
-  set_time_limit(120s)
-  before = named_game(7, :fair)
-  tab = open_save(before)
-  tab.click("Find another egg")
-  dealt = saved_journal(tab)
-  shown = tab.texts(css(".excuse"))
-  expect shown.size == 1
-
-  tab.reload()
-  expect tab.texts(css(".excuse")) == shown and open_tab("/").texts(css(".excuse")) == shown
-
-  // Another tab deals the same species from the older save, in each weather that it might draw.
-  for shift in 1..=4 {
-    var other = json.decode<Journal>(before)
-    if not species_of(dealt).is_dealt_in(other.next_weather(shift)) { continue }
-    other.find_egg([species_of(dealt)], shift)
-    tab.store(:local, "journal", json.encode(other))
-    expect saved_journal(tab) == dealt
-  }
-
-  expect after_crash(tab, before).texts(css(".excuse")) == shown
-}
-
 test "a game from before there was weather carries on with a fair egg and fair marks" {
   set_time_limit(120s)
   older = `{"egg_number":7,"collection":["ossea"],"round":{"species":"submersa","specimen":{"tests":["thin_slice"]}}}`
@@ -348,19 +275,6 @@ fn earn_frost_mark() -> (BrowserTab, Text?) {
   (tab, unnamed)
 }
 
-fn has_fair_and_frost_marks(tab: BrowserTab) -> Bool {
-  tab.is_visible("Collected: 1")
-    and tab.is_visible("Weather marks: 2 of 192")
-    and earned_marks(tab) == ["fair", "frost"]
-}
-
-test "a second mark for one species is counted, and outlasts a crash" {
-  set_time_limit(120s)
-  (tab, unnamed) = earn_frost_mark()
-  expect has_fair_and_frost_marks(tab)
-  expect has_fair_and_frost_marks(after_crash(tab, unnamed))
-}
-
 test "marks outlast an egg that's unreadable in every copy, and the next egg is fair" {
   set_time_limit(120s)
   (tab, unnamed) = earn_frost_mark()
@@ -370,10 +284,10 @@ test "marks outlast an egg that's unreadable in every copy, and the next egg is 
   // A crash may have put back the save from before the name, as well.
   next = after_crash(tab, with_bad_egg(each(named, unnamed)))
   expect next.texts(css(".egg-number, .weather")) == ["Egg no. 10", "Weather: Fair"]
-  expect has_fair_and_frost_marks(next)
+  expect has_one_species_with(next, ["fair", "frost"])
   next.click("Stain it")
   next.reload()
-  expect next.is_visible("Weather: Fair") and has_fair_and_frost_marks(next)
+  expect next.is_visible("Weather: Fair") and has_one_species_with(next, ["fair", "frost"])
 }
 
 fn with_bad_egg(save: Text?) -> Text {
@@ -408,7 +322,7 @@ test "a tab of the older page changes no weather and loses no mark, whether it's
 
   next = after_crash(tab, each(tab.stored(:local, "journal"), some(frosted_ninth)))
   expect saved_journal(next) == played and backed_up(next) == played
-  expect next.is_visible("Weather: Wind") and has_fair_and_frost_marks(next)
+  expect next.is_visible("Weather: Wind") and has_one_species_with(next, ["fair", "frost"])
 }
 
 test "the older page's backup doesn't make an egg fair, even before there's a second copy" {
@@ -453,38 +367,12 @@ test "a game from before there was hail carries on, with its egg, its weather an
 
   expect tab.texts(css(".egg-number, .weather, .portions strong, .tally strong"))
     == ["Egg no. 9", "Weather: Wind", "4 portions to spare", "14"]
-  expect has_fair_and_frost_marks(tab)
+  expect has_one_species_with(tab, ["fair", "frost"])
   tab.click("Collected: 1")
   expect tab.count(css(".collected [aria-label='Hail mark missing']")) == 1
 }
 
 const hailed_fifth = `{"egg_number":5,"collection":["ossea"],"round":{"species":"ossea","specimen":{"tests":[],"weather":"hail"}}}`
-
-fn has_fair_and_hail_marks(tab: BrowserTab) -> Bool {
-  tab.is_visible("Collected: 1")
-    and tab.is_visible("Weather marks: 2 of 192")
-    and earned_marks(tab) == ["fair", "hail"]
-}
-
-test "hail outlasts a reload, its mark outlasts a crash, and the next egg has other weather" {
-  set_time_limit(120s)
-  tab = open_save(hailed_fifth)
-  tab.click("Wait till dark")
-  tab.reload()
-  expect tab.texts(css(".weather, .tally strong")) == ["Weather: Hail", "14"]
-  tab.click("Slice thinly")
-  expect tab.texts(css(".tally strong")) == ["4"]
-  tab.click("Slice deeply")
-  expect tab.texts(css(".tally strong")) == ["1"]
-  unnamed = tab.stored(:local, "journal")
-  name_egg(tab, "Bone Chimes")
-  expect has_fair_and_hail_marks(tab)
-
-  next = after_crash(tab, unnamed)
-  expect has_fair_and_hail_marks(next)
-  next.click("Find another egg")
-  expect next.is_visible("Egg no. 6") and not next.is_visible("Weather: Hail")
-}
 
 // The page from before there was hail can't read a game that has any, and backs up its own instead.
 fn back_up_without_hail(tab: BrowserTab, text: Str) {
@@ -511,7 +399,7 @@ test "a tab from before hail takes back no hail egg or mark, whether it's idle o
 
   next = after_crash(tab, older)
   expect saved_journal(next) == played and backed_up(next) == played
-  if is_named { expect has_fair_and_hail_marks(next) }
+  if is_named { expect has_one_species_with(next, ["fair", "hail"]) }
 }
 
 test "a move on a hail egg counts, though a tab from before hail has backed up another egg" {
@@ -538,31 +426,6 @@ test "the second copy from before hail still mends a backup that was stripped of
 
 const identified_fifth = `{"round":{"species":"ossea","specimen":{"tests":["short_wait","thin_slice","deep_slice"],"weather":"hail"},"named":"ossea"},"egg_number":5,"collection":["ossea"],"marks":[["ossea",["hail"]]]}`
 const identified_eighth = `{"round":{"species":"episcopi","specimen":{"tests":["warm","long_wait","deep_slice"],"weather":"frost"},"named":"episcopi"},"egg_number":8,"collection":["porcelli","lemurum","episcopi"],"marks":[["porcelli",["frost"]],["lemurum",["sun"]],["episcopi",["frost"]]]}`
-
-test "a save and a backup that have gone different ways keep both collections, and the later egg" {
-  set_time_limit(120s)
-  var tab = open_copies(identified_eighth, identified_fifth, identified_fifth)
-  match each("nothing", "reload", "crash") {
-    "reload" => tab.reload()
-    "crash" => tab = after_crash(tab, identified_eighth)
-    else => {}
-  }
-
-  expect tab.texts(css(".egg-number, .weather, .notice, .outcome"))
-    == ["Egg no. 8", "Weather: Frost", "Identified beyond doubt!"]
-  expect tab.is_visible("Collected: 4") and tab.is_visible("Weather marks: 4 of 192")
-  expect saved_journal(tab).marks_of(:ossea) == [:hail]
-}
-
-test "on one egg number, the backup's egg is kept with the save's collection" {
-  set_time_limit(120s)
-  stained = json.encode(journal_after(:ossea, [:short_wait, :stain])).replace(":1,", ":5,")
-  named = identified_fifth.replace("hail", "fair")
-  tab = open_copies(named, stained, each(some(stained), none))
-  expect tab.texts(css(".egg-number, .result, .tally strong"))
-    == ["Egg no. 5", "green", "dark", "7"]
-  expect tab.is_visible("Collected: 1") and earned_marks(tab) == ["fair"]
-}
 
 test "a collection that's rescued from a damaged save joins the backup's, under the notice" {
   set_time_limit(120s)

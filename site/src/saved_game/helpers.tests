@@ -1,6 +1,6 @@
 import json
 import test_tabs { BrowserTab, open_tab }
-import ../helpers { open_save, saved_journal }
+import ../helpers { earned_marks, open_save, saved_journal }
 import ../rules/journal { Journal, Move }
 
 pub const egg_lost_notice =
@@ -30,4 +30,11 @@ pub fn move_unheard(tab: BrowserTab, moves: [Move]) -> Journal {
 
 pub fn backed_up(tab: BrowserTab) -> Journal {
   json.decode<Journal>(tab.stored_file("journal")?.text() else panic("nothing is backed up"))
+}
+
+// Whether the page shows just one species as collected, with just these marks.
+pub fn has_one_species_with(tab: BrowserTab, marks: List<Text>) -> Bool {
+  tab.is_visible("Collected: 1")
+    and tab.is_visible("Weather marks: {marks.size} of 192")
+    and earned_marks(tab) == marks
 }

@@ -2,9 +2,51 @@
 import test_tabs { css }
 import ../helpers { earned_marks, open_save, saved_journal }
 import ../rules/helpers as rule_helpers { Save }
-import ./helpers as saving_helpers { open_copies }
+import ./helpers as saving_helpers { after_crash, open_copies }
 
 with test_tabs
+
+const identified_fifth = Save {
+  egg_number: 5,
+  weather: :hail,
+  tests: [:short_wait, :thin_slice, :deep_slice],
+  named: :ossea,
+  marked: [(:ossea, [:hail])],
+}
+
+test "a save and a backup that have gone different ways keep both collections, and the later egg" {
+  set_time_limit(120s)
+  eighth = Save {
+    egg_number: 8,
+    species: :episcopi,
+    weather: :frost,
+    tests: [:warm, :long_wait, :deep_slice],
+    named: :episcopi,
+    marked: [(:porcelli, [:frost]), (:lemurum, [:sun]), (:episcopi, [:frost])],
+  }
+
+  var tab = open_copies(eighth.text(), identified_fifth.text(), identified_fifth.text())
+  match each("nothing", "reload", "crash") {
+    "reload" => tab.reload()
+    "crash" => tab = after_crash(tab, eighth.text())
+    else => {}
+  }
+
+  expect tab.texts(css(".egg-number, .weather, .notice, .outcome"))
+    == ["Egg no. 8", "Weather: Frost", "Identified beyond doubt!"]
+  expect tab.is_visible("Collected: 4") and tab.is_visible("Weather marks: 4 of 192")
+  expect saved_journal(tab).marks_of(:ossea) == [:hail]
+}
+
+test "on one egg number, the backup's egg is kept with the save's collection" {
+  set_time_limit(120s)
+  named = Save { ..identified_fifth, weather: :fair, marked: [(:ossea, [:fair])] }.text()
+  stained = Save { egg_number: 5, tests: [:short_wait, :stain] }.text()
+  tab = open_copies(named, stained, each(some(stained), none))
+  expect tab.texts(css(".egg-number, .result, .tally strong"))
+    == ["Egg no. 5", "green", "dark", "7"]
+  expect tab.is_visible("Collected: 1") and earned_marks(tab) == ["fair"]
+}
 
 // The copies share an egg. The backup's is stained, and the second copy's is sliced thinly.
 fn shown_after_forking(untouched: Save) -> List<Text> {
