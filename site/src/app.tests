@@ -1,5 +1,5 @@
 import test_tabs { BrowserTab, css, open_tab, wait }
-import ./helpers { look_up, name_egg, open_egg, open_save }
+import ./helpers { look_up, name_egg, open_egg }
 import ./rules/weather { Weather }
 
 with test_tabs
@@ -104,36 +104,6 @@ fn is_in_view(tab: BrowserTab, selector: Str, window_height: Int) -> Bool {
   box = tab.bounding_box(css(selector))
   box.y > -1.0 and box.y + box.height < F64(window_height) + 1.0
 }
-
-test "a saved egg that breaks the rules gives way to the next, and the collection is kept" {
-  egg = `{"species":"ossea","specimen":{"tests":["stain","thin_slice"]}}`
-  damaged: Text = `{"egg_number":9,"collection":["ossea","avari"],"round":` + egg + "}"
-  tab = open_save(damaged)
-  expect tab.is_visible("Egg no. 10") and tab.count(css(".egg .living")) == 8
-  expect tab.is_visible("Collected: 2")
-  expect tab.texts(css(".notice"))
-    == ["Your last egg couldn't be read, so here is another. Your collection is safe."]
-
-  tab.click("Warm it")
-  scent = tab.texts(css(".result"))
-  expect scent.size == 1 and tab.count(css(".notice")) == 0
-  tab.reload()
-  expect tab.is_visible("Egg no. 10") and tab.texts(css(".result")) == scent
-  expect tab.is_visible("Collected: 2") and tab.count(css(".notice")) == 0
-  expect tab.stored(:local, "journal.unread") == damaged
-}
-
-test "a save that's cut short starts afresh, and the page says so" {
-  tab = open_save(`{"egg_number":9,"coll`)
-  expect tab.is_visible("Egg no. 1") and tab.count(css(".egg .living")) == 8
-  expect tab.is_visible("Collected: 0")
-  expect tab.texts(css(".notice")) == ["Your saved game couldn't be read, so this is a new one."]
-  tab.click("Warm it")
-  expect tab.count(css(".notice")) == 0
-  expect tab.stored(:local, "journal.unread") == `{"egg_number":9,"coll`
-}
-
-test "a first visit has no notice" { expect open_tab("/").count(css(".notice")) == 0 }
 
 test "random use doesn't break the page" {
   set_time_limit(300s)

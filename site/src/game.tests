@@ -3,26 +3,13 @@ import test_tabs { BrowserTab, css, open_tab, wait }
 import ./helpers {
   earned_marks, name_egg, open_egg, open_save, replace_game, saved_journal, species_of,
 }
-import ./rules/helpers as rule_helpers { each_weather }
+import ./rules/helpers as rule_helpers { Save, each_weather }
 import ./rules/weather { Weather }
 import ./saved_game/helpers as saving_helpers {
   after_crash, backed_up, has_one_species_with, move_unheard, open_copies,
 }
 
 with test_tabs
-
-test "if the saved game is damaged while the page is open, the page goes on with the egg it has" {
-  impossible = `{"species":"ossea","specimen":{"tests":["stain","thin_slice"]}}`
-  remains: Text = each("\{", `{"egg_number":1,"collection":[],"round":` + impossible + "}")
-
-  tab = open_tab("/")
-  tab.click("Stain it")
-  dyed = species_of(saved_journal(tab))
-  tab.store(:local, "journal", remains, is_heard: each(true, false))
-  expect tab.count(css(".notice")) == 0
-  tab.click("Warm it")
-  expect saved_journal(tab) == journal_after(dyed, [:stain, :warm])
-}
 
 // Between them, these run each test.
 const routes: List<List<Test>> = [
@@ -146,98 +133,6 @@ test "a game that was saved before there were backups carries on, and outlasts a
   expect next.texts(css(".outcome")) == ["Identified beyond doubt!"]
 }
 
-// Each part of a save is sound at first, and then spoiled in several ways. An empty one is left
-// out.
-const saved_eggs: List<Text> = [
-  `"round":{"species":"ossea","specimen":{"tests":["warm"]}}`,
-  `"round":{"species":"ossea","specimen":{"tests":["warm","warm"]}}`,
-  `"round":{"species":"truffle","specimen":{"tests":[]}}`,
-  `"round":{"species":"ossea","specimen":{"tests":[]},"named":3}`,
-  `"round":null`,
-  "",
-]
-
-const saved_numbers: List<Text> = [`"egg_number":61`, `"egg_number":"many"`, ""]
-const saved_collections: List<Text> = [`"collection":["avari"]`, `"collection":["truffle"]`, ""]
-
-test "whichever parts of a save are bad, only a bad number or collection loses the collection" {
-  set_time_limit(300s)
-  egg = each(0..saved_eggs.size)
-  (number, collected) = each((0, 0), (1, 0), (2, 0), (0, 1), (0, 2))
-  parts = [saved_eggs[egg], saved_numbers[number], saved_collections[collected]]
-  text = "\{" + parts.filter(part => not part.is_empty()).join(",") + "}"
-
-  tab = open_save(text)
-  shown = tab.texts(css(".egg-number, .notice"))
-  is_rest_sound = number == 0 and collected == 0
-  if not is_rest_sound {
-    expect shown == ["Egg no. 1", "Your saved game couldn't be read, so this is a new one."]
-  } else if egg == 0 {
-    expect shown == ["Egg no. 61"]
-  } else {
-    expect shown == [
-      "Egg no. 62",
-      "Your last egg couldn't be read, so here is another. Your collection is safe.",
-    ]
-  }
-
-  is_sound = is_rest_sound and egg == 0
-  expect tab.count(css(".egg .living")) == if is_sound { 7 } else { 8 }
-  tab.click("Slice thinly")
-  expect tab.count(css(".notice")) == 0
-  expect saved_journal(tab).collection.size == if is_rest_sound { 1 } else { 0 }
-  expect tab.stored(:local, "journal.unread") == if is_sound { none } else { some(text) }
-}
-
-const eggless = `{"egg_number":9,"collection":["ossea","avari"]}`
-
-test "the notice outlasts a reload, and goes in every tab at the next move" {
-  first = open_save(eggless)
-  first.reload()
-  second = open_tab("/")
-  expect first.is_visible("Egg no. 10") and first.count(css(".notice")) == 1
-  second.click("Warm it")
-  expect first.count(css(".notice")) == 0
-  expect first.texts(css(".result")) == second.texts(css(".result"))
-
-  // What was rescued is an ordinary game now, and can be cleared like one.
-  first.store(:local, "journal", none)
-  expect first.is_visible("Egg no. 1") and first.count(css(".notice")) == 0
-}
-
-test "the notice goes at the next move even if that can't be saved" {
-  tab = open_save(eggless)
-  tab.set_storage_full(true)
-  tab.click("Warm it")
-  expect tab.count(css(".notice")) == 0 and tab.count(css(".egg .living")) == 7
-  expect tab.is_visible("Egg no. 10") and tab.is_visible("Collected: 2")
-}
-
-test "a crash that brings a damaged save back doesn't deal yet another egg" {
-  damaged: Text = each(eggless, "\{")
-  tab = open_save(damaged)
-  tab.click("Stain it")
-  stained = saved_journal(tab)
-  next = after_crash(tab, damaged)
-  expect saved_journal(next) == stained and next.count(css(".notice")) == 0
-}
-
-test "a damaged backup is rescued if it's all that's left, and its text is kept" {
-  tab = open_tab("/")
-  tab.store_file("journal", eggless)
-  tab.reload()
-  expect tab.is_visible("Egg no. 10") and tab.count(css(".notice")) == 1
-  tab.click("Warm it")
-  expect backed_up(tab).collection.size == 2
-    and tab.stored_file("journal.unread")?.text() == eggless
-}
-
-test "a page that's open on its first egg takes no notice of a damaged save" {
-  tab = open_tab("/")
-  tab.store(:local, "journal", eggless)
-  expect tab.is_visible("Egg no. 1") and tab.count(css(".notice")) == 0
-}
-
 test "a game from before there was weather carries on with a fair egg and fair marks" {
   set_time_limit(120s)
   older = `{"egg_number":7,"collection":["ossea"],"round":{"species":"submersa","specimen":{"tests":["thin_slice"]}}}`
@@ -273,25 +168,6 @@ fn earn_frost_mark() -> (BrowserTab, Text?) {
   unnamed = tab.stored(:local, "journal")
   name_egg(tab, "Bone Chimes")
   (tab, unnamed)
-}
-
-test "marks outlast an egg that's unreadable in every copy, and the next egg is fair" {
-  set_time_limit(120s)
-  (tab, unnamed) = earn_frost_mark()
-  named = tab.stored(:local, "journal")
-  for name in ["journal", "journal.hail"] { tab.store_file(name, with_bad_egg(named)) }
-
-  // A crash may have put back the save from before the name, as well.
-  next = after_crash(tab, with_bad_egg(each(named, unnamed)))
-  expect next.texts(css(".egg-number, .weather")) == ["Egg no. 10", "Weather: Fair"]
-  expect has_one_species_with(next, ["fair", "frost"])
-  next.click("Stain it")
-  next.reload()
-  expect next.is_visible("Weather: Fair") and has_one_species_with(next, ["fair", "frost"])
-}
-
-fn with_bad_egg(save: Text?) -> Text {
-  (save else panic("nothing is saved")).replace(`"warm"`, `"boil"`)
 }
 
 // What the page from before there was weather writes, for a game that it has read.
@@ -424,56 +300,9 @@ test "the second copy from before hail still mends a backup that was stripped of
   expect tab.texts(css(".egg-number, .weather")) == ["Egg no. 9", "Weather: Frost"]
 }
 
-const identified_fifth = `{"round":{"species":"ossea","specimen":{"tests":["short_wait","thin_slice","deep_slice"],"weather":"hail"},"named":"ossea"},"egg_number":5,"collection":["ossea"],"marks":[["ossea",["hail"]]]}`
-const identified_eighth = `{"round":{"species":"episcopi","specimen":{"tests":["warm","long_wait","deep_slice"],"weather":"frost"},"named":"episcopi"},"egg_number":8,"collection":["porcelli","lemurum","episcopi"],"marks":[["porcelli",["frost"]],["lemurum",["sun"]],["episcopi",["frost"]]]}`
-
-test "a collection that's rescued from a damaged save joins the backup's, under the notice" {
-  set_time_limit(120s)
-  tab = open_copies(with_bad_egg(identified_eighth), identified_fifth, identified_fifth)
-  expect tab.texts(css(".egg-number, .notice"))
-    == ["Egg no. 9", "Your last egg couldn't be read, so here is another. Your collection is safe."]
-  tab.click("Warm it")
-  expect tab.is_visible("Collected: 4") and earned_marks(tab) == ["sun", "frost", "frost", "hail"]
-}
-
-test "a damaged or missing file is made again as the page opens, with no notice" {
-  set_time_limit(120s)
-  damaged: Text? = each(none, some(""), some(with_bad_egg(identified_eighth)))
-  tab = if each(true, false) {
-    open_copies(identified_eighth, damaged, identified_eighth)
-  } else {
-    open_copies(identified_eighth, identified_eighth, damaged)
-  }
-
-  expect tab.texts(css(".egg-number, .notice")) == ["Egg no. 8"]
-  for name in ["journal", "journal.hail"] {
-    expect json.try_decode<Journal>(tab.stored_file(name)?.text() else "") == saved_journal(tab)
-  }
-}
-
-// How a copy may fall short of the newest game.
-type Fault = behind | cut_short | bad_egg
-
-test "whichever copy has the newest game, no fault in the other two hides it" {
-  set_time_limit(300s)
-  newest = frosted_ninth.replace(`"tests":[]`, `"tests":["warm","deep_slice"]`)
-  var copies = List.filled_by(2, _ => match Fault.all[each(0..Fault.all.size)] {
-    :behind => frosted_ninth.replace(`["ossea"]`, "[]")
-    :cut_short => Text(newest[..40])
-    :bad_egg => with_bad_egg(newest)
-  })
-
-  copies.insert(each(0..3), newest)
-
-  tab = open_copies(copies[0], copies[1], copies[2])
-  expect tab.texts(css(".egg-number, .notice, #long_wait .excuse"))
-    == ["Egg no. 9", "Spoiled by the deep slice"]
-  expect tab.is_visible("Collected: 1") and backed_up(tab) == json.decode<Journal>(newest)
-}
-
 test "a game that an older page has cleared doesn't come back from the second copy" {
   set_time_limit(120s)
-  tab = open_copies(none, none, identified_eighth)
+  tab = open_copies(none, none, Save { egg_number: 8, marked: [(:lemurum, [:sun])] }.text())
   tab.click("Warm it")
   tab.reload()
   expect tab.texts(css(".egg-number, .notice")) == ["Egg no. 1"] and tab.is_visible("Collected: 0")

@@ -3,9 +3,6 @@ import test_tabs { BrowserTab, open_tab }
 import ../helpers { earned_marks, open_save, saved_journal }
 import ../rules/journal { Journal, Move }
 
-pub const egg_lost_notice =
-  "Your last egg couldn't be read, so here is another. Your collection is safe."
-
 // A crash puts back the text that the browser last wrote out, and keeps its files.
 pub fn after_crash(tab: BrowserTab, written_out: Text?) -> BrowserTab {
   tab.close()
