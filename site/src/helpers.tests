@@ -1,16 +1,14 @@
 import json
 import test_tabs { BrowserTab, css, open_blank_tab, open_tab }
-import ./rules/helpers as rule_helpers { round_after }
+import ./rules/helpers as rule_helpers { Save, round_after }
 import ./rules/journal { Journal }
-import ./rules/round { Round }
 import ./rules/species { Species }
 import ./rules/weather { Weather }
 
 // Opens the page on an egg of a known species, and presses these buttons.
 pub fn open_egg(species: Species, clicks: [Str] = [], weather: Weather = :fair) -> BrowserTab {
   tab = open_tab("/")
-  egg = json.encode(Round(species, weather: weather))
-  replace_game(tab, `{"egg_number":1,"collection":[],"round":` + egg + "}")
+  replace_game(tab, Save { species, weather }.text())
   for label in clicks { tab.click(label) }
   tab
 }

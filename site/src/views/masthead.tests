@@ -1,6 +1,6 @@
-import json
 import test_tabs { css }
 import ../helpers { name_egg, open_egg, open_save }
+import ../rules/helpers as rule_helpers { Save }
 import ../rules/species { Species }
 
 with test_tabs
@@ -47,10 +47,7 @@ test "the hail mark comes after the wind mark, and only the twins have none" {
 
 test "the buttons at the top share one row, however narrow the window and however long the game" {
   set_time_limit(120s)
-  egg = `{"species":"ossea","specimen":{"tests":[],"weather":"frost"}}`
-  tab = open_save(
-    `{"egg_number":1000,"collection":` + json.encode(Species.all) + `,"round":` + egg + "}"
-  )
+  tab = open_save(Save { egg_number: 1000, weather: :frost, unmarked: Species.all }.text())
   for width in [320, 390, 601, 1001] {
     tab.resize(width, 800)
     buttons = tab.bounding_boxes(css(".buttons button")).filter(box => box.width > 0.0)
