@@ -5,18 +5,16 @@ import time
 
 from chromium import Browser, pressing, run_checks
 
+# A page from before there were backups wrote this, so it's exact text, and isn't made by saves.py.
+OLDER_SAVE = ('{"round": {"species": "submersa", "specimen": {"tests": ["thin_slice"]}}, '
+              '"egg_number": 7, "collection": ["ossea"]}')
+
 
 def a_crash_loses_nothing(url, profile):
-    older_save = json.dumps({
-        "round": {"species": "submersa", "specimen": {"tests": ["thin_slice"]}},
-        "egg_number": 7,
-        "collection": ["ossea"],
-    })
-
     with Browser(profile) as browser:
         browser.visit(url)
         browser.expect("Egg no. 1")
-        browser.run(f"localStorage.journal = {json.dumps(older_save)}; location.reload()")
+        browser.run(f"localStorage.journal = {json.dumps(OLDER_SAVE)}; location.reload()")
         browser.expect("Egg no. 7", "ivory", "Collected: 1")
 
         # Chromium writes out its first change after five seconds, and then waits a minute.

@@ -1,23 +1,17 @@
 #!/usr/bin/env python3
 """Damages the backup's own files on disk, which no page test can do."""
-import json
 import os
 import shutil
 import time
 from pathlib import Path
 
 from chromium import Browser, run_checks
+from saves import save
 
 BACKUP, SECOND_COPY = -1, -2
 
-
-def ninth_egg(*tests):
-    return json.dumps({
-        "round": {"species": "ossea", "specimen": {"tests": tests}},
-        "egg_number": 9,
-        "collection": ["avari", "lugens"],
-        "marks": [["avari", ["sun"]], ["lugens", ["hail"]]],
-    })
+NINTH_EGG = save(egg_number=9, tests=["short_wait"],
+                 marked=[("avari", ["sun"]), ("lugens", ["hail"])])
 
 
 def file_of(profile, copy):
@@ -56,15 +50,15 @@ def stain_and_crash(browser):
     time.sleep(5)
 
 
-def back_up(url, profile, save):
+def back_up(url, profile):
     with Browser(profile) as browser:
-        browser.visit_with(url, save)
+        browser.visit_with(url, NINTH_EGG)
         browser.expect("Egg no. 9")
         browser.close()
 
 
 def an_empty_backup_is_made_again(url, profile):
-    back_up(url, profile, ninth_egg("short_wait"))
+    back_up(url, profile)
     empty(file_of(profile, BACKUP))
     with Browser(profile) as browser:
         browser.visit(url)
@@ -77,7 +71,7 @@ def an_empty_backup_is_made_again(url, profile):
 
 
 def any_damaged_file_is_made_again(url, folder):
-    back_up(url, f"{folder}/sound", ninth_egg("short_wait"))
+    back_up(url, f"{folder}/sound")
     sound = file_of(f"{folder}/sound", BACKUP).read_bytes()
     for damage in [empty, cut_short, zero, os.remove]:
         for copy in [BACKUP, SECOND_COPY]:
@@ -92,7 +86,7 @@ def any_damaged_file_is_made_again(url, folder):
 
 def a_cut_second_copy_hides_no_stain(url, profile):
     with Browser(profile) as browser:
-        browser.visit_with(url, ninth_egg("short_wait"))
+        browser.visit_with(url, NINTH_EGG)
         expect_game(browser, 14)
         stain_and_crash(browser)
 
@@ -103,14 +97,13 @@ def a_cut_second_copy_hides_no_stain(url, profile):
 
 
 def any_one_copy_is_enough(url, folder):
-    save = ninth_egg("short_wait")
-    back_up(url, f"{folder}/sound", save)
+    back_up(url, f"{folder}/sound")
     for index, cut in enumerate([[BACKUP], [SECOND_COPY], [BACKUP, SECOND_COPY]]):
         profile = shutil.copytree(f"{folder}/sound", f"{folder}/{index}")
         for copy in cut:
             cut_short(file_of(profile, copy))
         with Browser(profile) as browser:
-            browser.visit_with(url, save if len(cut) == 2 else save[:40])
+            browser.visit_with(url, NINTH_EGG if len(cut) == 2 else NINTH_EGG[:40])
             expect_game(browser, 14)
 
 

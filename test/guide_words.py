@@ -3,6 +3,7 @@
 import json
 
 from chromium import Browser, run_checks
+from saves import save
 
 # A word is at fault if it's broken across lines, or sticks out of its entry or the guide.
 STRAY_WORDS = """JSON.stringify([...document.querySelectorAll(".guide :is(li, td, th)")].flatMap(entry => {
@@ -23,11 +24,7 @@ STRAY_WORDS = """JSON.stringify([...document.querySelectorAll(".guide :is(li, td
 
 
 def open_egg(browser, url, species, tests):
-    browser.visit_with(url, json.dumps({
-        "round": {"species": species, "specimen": {"tests": tests}},
-        "egg_number": 1,
-        "collection": [],
-    }))
+    browser.visit_with(url, save(species=species, tests=tests))
     browser.expect("still possible")
 
 

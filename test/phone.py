@@ -3,6 +3,7 @@ import json
 import time
 
 from chromium import Browser
+from saves import save
 
 SOLVED = ["short_wait", "thin_slice", "deep_slice"]
 
@@ -13,8 +14,7 @@ class Phone(Browser):
         self.call("Emulation.setDeviceMetricsOverride",
                   width=390, height=844, deviceScaleFactor=1, mobile=True)
         self.call("Emulation.setTouchEmulationEnabled", enabled=True)
-        egg = {"species": "ossea", "specimen": {"tests": tests, "weather": "hail"}, "named": named}
-        self.visit_with(url, json.dumps({"round": egg, "egg_number": 5, "collection": []}))
+        self.visit_with(url, save(egg_number=5, weather="hail", tests=tests, named=named))
         self.expect("Egg no. 5")
 
     def slow_down(self, times):
