@@ -11,6 +11,7 @@ import sys
 import tempfile
 import threading
 import time
+from concurrent.futures import ThreadPoolExecutor
 
 CHROME = os.environ.get("CHROME_PATH") or shutil.which("chromium") or shutil.which("google-chrome")
 
@@ -103,7 +104,7 @@ class Site(http.server.SimpleHTTPRequestHandler):
         pass
 
 
-def run_checks(*checks):
+def run_checks(*checks, at_once=1):
     """Calls each check with the site's address and an empty folder for a browser's profile."""
     if not CHROME:
         with open(os.environ["SKIP_FILE"], "w") as reason:
@@ -113,6 +114,10 @@ def run_checks(*checks):
     site = functools.partial(Site, directory=os.environ["SITE"])
     server = http.server.ThreadingHTTPServer(("127.0.0.1", 0), site)
     threading.Thread(target=server.serve_forever, daemon=True).start()
-    for check in checks:
+
+    def run(check):
         with tempfile.TemporaryDirectory(ignore_cleanup_errors=True) as profile:
             check(f"http://127.0.0.1:{server.server_port}/", profile)
+
+    with ThreadPoolExecutor(at_once) as pool:
+        list(pool.map(run, checks))

@@ -1,5 +1,5 @@
 #!/usr/bin/env python3
-"""Makes a second tap on whatever the first uncovers, while the page is stuck on the first."""
+"""Tries double taps on a phone that's slow to answer, which no page test can do."""
 import json
 import time
 
@@ -40,6 +40,7 @@ def line_up(phone, in_dialog, on_page):
 
 
 def no_second_tap_makes_a_move(url, folder):
+    """Makes a second tap on whatever the first uncovers, while the page is stuck on the first."""
     for index, (tests, opener, first, second, apart) in enumerate(OVERLAPS):
         with Phone(f"{folder}/{index}") as phone:
             phone.open(url, tests)
@@ -66,4 +67,24 @@ def no_second_tap_makes_a_move(url, folder):
             phone.wait_for(f"localStorage.journal != {json.dumps(save)}")
 
 
-run_checks(no_second_tap_makes_a_move)
+def the_next_egg_is_whole(url, folder):
+    """Taps "Find another egg" twice, with the processor slowed."""
+    for times in [4, 6, 15]:
+        with Phone(f"{folder}/{times}") as phone:
+            phone.open(url, SOLVED, named="ossea")
+            phone.slow_down(times)
+            button = phone.box(".verdict button")
+            phone.tap_twice(button["x"] + button["width"] / 4, button["y"] + button["height"] / 2)
+            phone.expect("Egg no. 6")
+            left = phone.run("document.querySelector('.portions strong').innerText")
+            assert left == "5 portions to spare", f"a test was run, {times} times slower"
+            phone.expect("40 of 40 still possible")
+
+            card = phone.middle("#short_wait")
+            time.sleep(1)
+            phone.tap(*card)
+            phone.expect("4 portions to spare")
+
+
+# One after the other, they'd take a minute, and the first spends most of its time asleep.
+run_checks(no_second_tap_makes_a_move, the_next_egg_is_whole, at_once=2)
