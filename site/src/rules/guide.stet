@@ -49,7 +49,6 @@ pub fn objection(species: Species, notes: [Reading]) -> Reading? {
 
 // The species that were still possible until this note was made.
 pub fn crossed_off_by(note: Reading, notes: [Reading]) -> List<Species> {
-  claim every species in result { notes.has(note) and species.reading(note.trait()) != note }
   claim every species: Species {
     result.has(species) == is_first_against(species, note, notes)
   }

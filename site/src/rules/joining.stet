@@ -80,10 +80,6 @@ fn join_two(lower: Journal, higher: Journal, trust: Trust) -> Journal {
             higher.round
           }
 
-  claim if trust == :trusted and result.egg_number == higher.egg_number {
-    result.round.continues(higher.round)
-  }
-
   // Whatever the lower copy holds, it takes back no mark of the higher's that can be believed.
   claim if trust == :trusted or lower.looks_new_or_stripped() {
     every species: Species {

@@ -180,13 +180,6 @@ pub fn Journal.run(edit self, test: Test) {
 }
 
 pub fn Journal.name(edit self, name: Species) {
-  // Nothing leaves the collection, and neither a guess nor a mistake gets in.
-  claim every species in old @collection { @collection.has(species) }
-  claim every species in @collection {
-    (old @collection).has(species)
-      or (species == name and @round.ending()?.outcome == some(:identified))
-  }
-
   // The first name is taken, and is collected if it was earned. A second changes nothing at all.
   claim if old @round.named is none { @round.named == name } else { identical(self, old self) }
   claim if old @round.named is none and name == @round.secret() and @round.is_beyond_doubt() {

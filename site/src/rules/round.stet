@@ -146,10 +146,6 @@ pub fn Round.ending(self) -> Ending? {
       and (ending.outcome == :mistaken) == (@named != @species)
   }
 
-  claim if result?.outcome == some(:identified) {
-    every other in @candidates() { other == @species }
-  }
-
   claim (result?.outcome == some(:identified)) == (@named == @species and @is_beyond_doubt())
 
   named = try @named

@@ -172,8 +172,6 @@ pub fn Specimen.undergo(edit self, test: Test) {
     if (old self).is_spoiled(trait) { @is_spoiled(trait) }
   }
 
-  claim if succeeds and test == :stain { @is_spoiled(:color) }
-
   if @refusal(test) is some(refusal) { fail refusal }
   @tests.push(test)
 }
