@@ -14,7 +14,8 @@ type Trust = trusted | doubted
 
 // The game to go on with, given whichever of the backup and its second copy are sound.
 pub fn join(save: Journal, backup: Journal?, second: Journal?) -> Journal {
-  // These claims are about each copy that there is, so listing the save again adds nothing to them.
+  // The save stands in for a copy that's missing, since listing it twice changes none of these
+  // claims.
   spec copies = [save, backup else save, second else save]
   claim every species: Species {
     result.collection.has(species) == any one in copies { one.collection.has(species) }
@@ -60,6 +61,7 @@ fn join_if_any(lower: Journal, second: Journal?) -> Journal {
   if second is some(higher) { join_two(lower, higher, :trusted) } else { copy lower }
 }
 
+// The higher copy is the one that outranks the other.
 fn join_two(lower: Journal, higher: Journal, trust: Trust) -> Journal {
   require trust == :trusted or higher.looks_new_or_stripped()
 
