@@ -1,6 +1,6 @@
 // Whole rounds in each weather, as the owner described them.
 import test_tabs { BrowserTab, css }
-import ./helpers { earned_marks, name_egg, open_egg }
+import ./helpers { earned_marks, name_egg, open_egg, open_save }
 import ./rules/weather { Weather }
 
 with test_tabs
@@ -16,6 +16,21 @@ fn spare(tab: BrowserTab) -> Text { tab.texts(css(".portions strong"))[0] }
 fn advice(tab: BrowserTab) -> Text {
   tab.click("Ask a mycologist")
   tab.texts(css(".notable"))[0]
+}
+
+test "README.md's example plays as it's shown" {
+  tab = open_save(
+    `{"egg_number":1,"collection":[],"round":{"species":"ossea","specimen":{"tests":[]}}}`
+  )
+  expect spare(tab) == "5 portions to spare" and tab.is_visible("40 of 40 still possible")
+  expect left_after(tab, "Slice thinly") == 10
+  expect tab.texts(css("#warm .excuse")) == ["Spoiled by the thin slice"]
+  expect left_after(tab, "Stain it") == 2
+  expect left_after(tab, "Slice deeply") == 1
+  expect tab.texts(css(".result")) == ["ivory", "forked", "green"]
+  tab.click("Name it Bone Chimes")
+  tab.click("Skip ahead")
+  expect tab.is_visible("Identified beyond doubt!") and tab.is_visible("Collected: 1")
 }
 
 test "Ghost Lantern in sun is identified, and grows up dyed" {
